@@ -1,0 +1,17 @@
+# Notes
+
+## Open questions
+- **What are "the roots"?** A walk starts at the one tile of zoom 0, whose quadkey is empty. A caller who wants other roots, such as the four tiles of zoom 1, passes each as a walk's `root`.
+- **Is a partly covered tile "inside" the region?** It's taken to be, since a cache without it would have holes along the region's edge. So the test accepts a tile by answering partial or full.
+- **Does "down to some zoom" include the zooms above it?** It's taken to, and a caller can leave out the shallow ones.
+- **What's the zoom limit?** SPEC.md gives none. It's 31, the deepest at which a zoom's tiles can be numbered in an Int.
+- **Which projection?** Web Mercator, with row 0 in the north, as quadkeys have in Bing Maps.
+
+## Rules that must always hold
+1. A tile's quadkey leads back to the same tile, and has as many digits as its zoom.
+2. A name that's off the map is refused, and never taken for some other tile.
+3. Every tile is one of its parent's four children, and their bounds cover the parent's with no gap or overlap.
+4. A point on the map is in the tile that's found for it, even on an edge of the world.
+5. If the test never contradicts its answer for a parent, a walk gives exactly the tiles that the test accepts.
+6. A walk gives its tiles in quadkey order, and none twice.
+7. The test is never asked about a tile below one that it called empty or full, and it can't change what it reads.
