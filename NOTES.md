@@ -4,7 +4,7 @@
 - **What are "the roots"?** A walk starts at the one tile of zoom 0, whose quadkey is empty. A caller who wants other roots, such as the four tiles of zoom 1, passes each as a walk's `root`.
 - **Is a partly covered tile "inside" the region?** It's taken to be, since a cache without it would have holes along the region's edge. So the test accepts a tile by answering partial or full.
 - **Does "down to some zoom" include the zooms above it?** It's taken to, and a caller can leave out the shallow ones.
-- **What's the zoom limit?** SPEC.md gives none. It's 31, the deepest at which a zoom's tiles can be numbered in an Int.
+- **What's the zoom limit?** SPEC.md gives none. It's 31, the deepest whose columns and rows fit in the signed 32-bit numbers that tile stores use.
 - **Which projection?** Web Mercator, with row 0 in the north, as quadkeys have in Bing Maps.
 
 ## Rules that must always hold
