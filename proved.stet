@@ -20,3 +20,22 @@ pub proof fn children_know_their_parent(tile: Tile) {
     every child in children { child.parent() == tile }
   }
 }
+
+// A tile's quadkey is as long as its zoom, and leads back to it.
+pub proof fn quadkey_leads_back(tile: Tile) {
+  claim tile.quadkey().size == tile.zoom
+  claim Tile.from_quadkey(tile.quadkey()) == tile
+}
+
+// A key that's accepted is its tile's quadkey, so no tile has two.
+pub proof fn key_leads_back(key: Str) {
+  claim if Tile.from_quadkey(key) returns tile { tile.quadkey() == key }
+}
+
+// Each digit is a bit of the column plus twice that bit of the row, from the highest bit down.
+pub proof fn digits_interleave_the_coordinates(tile: Tile, at: Int) {
+  require 0 <= at < tile.zoom
+
+  spec bit = tile.zoom - 1 - at
+  claim tile.quadkey()[at] == '0' + ((tile.column() >> bit) & 1) + 2 * ((tile.row() >> bit) & 1)
+}

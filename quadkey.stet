@@ -9,4 +9,4 @@ must be proved
 must not panic
 must terminate
 
-part src/tile, src/interleave
+part src/tile, src/interleave, src/keys

@@ -114,6 +114,8 @@ fn Tile.child(self, digit: Digit) -> Tile {
   claim result.zoom == @zoom + 1
   claim result.column() == 2 * @column() + (digit & 1) by bits
   claim result.row() == 2 * @row() + (digit >> 1) by bits
+  claim result.digit(@zoom) == digit by bits
+  claim every at in 0..max_zoom { at == @zoom or result.digit(at) == @digit(at) } by bits
 
   Tile { path: @path | (u64(digit) << (2 * (max_zoom - @zoom - 1))), zoom: @zoom + 1 }
 }
