@@ -1,6 +1,6 @@
 // The laws that relate several of the package's calls. Nothing imports this file.
 
-import ./quadkey { Tile }
+import ./quadkey { Bounds, Tile }
 
 // A tile's coordinates name it, and no other.
 pub proof fn coordinates_lead_back(tile: Tile) {
@@ -39,3 +39,32 @@ pub proof fn digits_interleave_the_coordinates(tile: Tile, at: Int) {
   spec bit = tile.zoom - 1 - at
   claim tile.quadkey()[at] == '0' + ((tile.column() >> bit) & 1) + 2 * ((tile.row() >> bit) & 1)
 }
+
+// The four children's bounds are the parent's, cut along one meridian and one parallel. Sides that
+// meet are the same float, bit for bit.
+pub proof fn children_cover_their_parent(tile: Tile) {
+  claim if tile.children() is some(children) {
+    whole = tile.bounds()
+    meridian = children[0].bounds().east
+    parallel = children[0].bounds().south
+    has_sides(children[0].bounds(), whole.west, parallel, meridian, whole.north)
+      and has_sides(children[1].bounds(), meridian, parallel, whole.east, whole.north)
+      and has_sides(children[2].bounds(), whole.west, whole.south, meridian, parallel)
+      and has_sides(children[3].bounds(), meridian, whole.south, whole.east, parallel)
+  }
+}
+
+spec fn has_sides(bounds: Bounds, west: F64, south: F64, east: F64, north: F64) -> Bool {
+  identical((bounds.west, bounds.south, bounds.east, bounds.north), (west, south, east, north))
+}
+
+// Tiles that are side by side have no gap or overlap, even if their parents differ.
+pub proof fn neighbors_meet(a: Tile, b: Tile) {
+  require a.zoom == b.zoom
+
+  claim if b.column() == a.column() + 1 { identical(a.bounds().east, b.bounds().west) }
+  claim if b.row() == a.row() + 1 { identical(a.bounds().south, b.bounds().north) }
+}
+
+// Every tile has some width. So the meridian that cuts a parent is strictly inside it.
+pub proof fn west_is_before_east(tile: Tile) { claim tile.bounds().west < tile.bounds().east }

@@ -9,4 +9,6 @@ must be proved
 must not panic
 must terminate
 
-part src/tile, src/interleave, src/keys
+import math { pi }
+
+part src/tile, src/interleave, src/keys, src/bounds

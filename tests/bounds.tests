@@ -1,0 +1,40 @@
+import quadkey { Tile, max_zoom }
+import ./helpers { Pick }
+
+test "the world's bounds" {
+  world = Tile.world().bounds()
+  expect world.west == -180.0 and world.east == 180.0
+  expect world.north.is_near(85.0511287798066, 1e-13) and world.south == -world.north
+}
+
+test "the equator and the prime meridian are exactly 0" {
+  expect "{Tile(1, 0, 0).bounds()}" == "-180,0,0,{Tile.world().bounds().north}"
+}
+
+// The example in the documentation of Python's mercantile.
+test "a tile's bounds agree with another library's" {
+  bounds = Tile(10, 486, 332).bounds()
+  expect bounds.west == -9.140625 and bounds.east == -8.7890625
+  expect bounds.south.is_near(53.12040528310657, 1e-13)
+  expect bounds.north.is_near(53.33087298301705, 1e-13)
+}
+
+test "the corner tiles reach the world's edges, at every zoom" {
+  zoom = each(0..=max_zoom)
+  last = (1 << zoom) - 1
+  world = Tile.world().bounds()
+  northwest = Tile(zoom, 0, 0).bounds()
+  southeast = Tile(zoom, last, last).bounds()
+  expect northwest.west == world.west and northwest.north == world.north
+  expect southeast.east == world.east and southeast.south == world.south
+}
+
+test "bounds match the textbook formulas" (pick: Pick) {
+  tiles_across = F64(1 << pick.zoom)
+  bounds = pick.tile().bounds()
+  expect bounds.west == F64(pick.column()) * 360.0 / tiles_across - 180.0
+
+  mercator_y = (180.0 - F64(pick.row()) * 360.0 / tiles_across).to_radians()
+  expect bounds.north.is_near(2.0 * mercator_y.exp().atan().to_degrees() - 90.0, 1e-12)
+  expect bounds.south < bounds.north
+}
