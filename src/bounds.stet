@@ -41,7 +41,11 @@ fn grid_line(zoom: Zoom, index: Int) -> GridLine {
 }
 
 // Nothing here rounds, since the result needs at most 36 bits.
-fn longitude_of(line: GridLine) -> F64 { F64(line - middle_line) / F64(middle_line) * 180.0 }
+fn longitude_of(line: GridLine) -> F64 {
+  claim -180.0 <= result <= 180.0
+
+  F64(line - middle_line) / F64(middle_line) * 180.0
+}
 
 fn latitude_of(line: GridLine) -> F64 {
   (F64(middle_line - line) / F64(middle_line) * pi).sinh().atan().to_degrees()
