@@ -16,6 +16,40 @@ Bounds is Shown {
   fn text(self) -> Text { "{@west},{@south},{@east},{@north}" }
 }
 
+pub type BadBounds = out_of_range | no_area | east_before_west
+
+BadBounds is Shown {
+  fn text(self) -> Text {
+    match self {
+      :out_of_range => "a longitude isn't from -180 to 180, or a latitude isn't from -90 to 90"
+      :no_area => "the bounds have no area: west has to be less than east, and south than north"
+      :east_before_west => "east is less than west: split a box that crosses longitude 180 in two"
+    }
+  }
+}
+
+// The sides are in GeoJSON's order. A box may reach the poles, though no tile does. One with no
+// area is refused, since it would overlap no tile if it lay along their edges.
+pub fn Bounds.new(west: F64, south: F64, east: F64, north: F64) -> Bounds fails BadBounds {
+  claim succeeds == (-180.0 <= west < east <= 180.0 and -90.0 <= south < north <= 90.0)
+  claim if succeeds { identical(result, Bounds { west, south, east, north }) }
+
+  if not (-180.0 <= west <= 180.0 and -180.0 <= east <= 180.0) { fail :out_of_range }
+  if not (-90.0 <= south <= 90.0 and -90.0 <= north <= 90.0) { fail :out_of_range }
+  if east < west { fail :east_before_west }
+  if west == east or north <= south { fail :no_area }
+  Bounds { west, south, east, north }
+}
+
+pub fn Bounds.contains(self, other: Bounds) -> Bool {
+  @west <= other.west and other.east <= @east and @south <= other.south and other.north <= @north
+}
+
+// Whether the two share some area. Boxes that only touch at a side or a corner don't.
+pub fn Bounds.overlaps(self, other: Bounds) -> Bool {
+  @west < other.east and other.west < @east and @south < other.north and other.south < @north
+}
+
 // A line of the grid that the tiles of max_zoom make, counted from the west or the north. Every
 // tile's sides are on that grid. Working out degrees from the line alone, with no zoom, is what
 // gives all the tiles along it the very same float.

@@ -40,6 +40,26 @@ pub fn Tile.at_point(zoom: Zoom, longitude: F64, latitude: F64) -> Tile fails Of
   tile_at(zoom, u32(column_of(zoom, longitude)), u32(row_of(zoom, latitude)))
 }
 
+// Returns the smallest tile that contains all of a box, so a tile's bounds lead back to that tile.
+// There's none if the box goes past max_latitude.
+pub fn Tile.enclosing(bounds: Bounds) -> Tile? {
+  claim (result is not none) == Tile.world().bounds().contains(bounds)
+  claim if result is some(tile) { tile.bounds().contains(bounds) }
+  claim if result is some(tile) and tile.children() is some(children) {
+    every child in children { not child.bounds().contains(bounds) }
+  }
+
+  var tile = Tile.world()
+  if not tile.bounds().contains(bounds) { return none }
+  loop {
+    invariant tile.bounds().contains(bounds)
+    decreases max_zoom - tile.zoom
+
+    children = tile.children() else return tile
+    tile = children.first_where(child => child.bounds().contains(bounds)) else return tile
+  }
+}
+
 // Rounding can put the usual formulas one tile out, when a point is near an edge. So here and in
 // `row_of` they only make a guess, which is then moved until it agrees with the tiles' bounds.
 fn column_of(zoom: Zoom, longitude: F64) -> Int {

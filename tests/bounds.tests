@@ -1,4 +1,4 @@
-import quadkey { Tile, max_zoom }
+import quadkey { Bounds, Tile, max_zoom }
 import ./helpers { Pick }
 
 test "the world's bounds" {
@@ -37,4 +37,27 @@ test "bounds match the textbook formulas" (pick: Pick) {
   mercator_y = (180.0 - F64(pick.row()) * 360.0 / tiles_across).to_radians()
   expect bounds.north.is_near(2.0 * mercator_y.exp().atan().to_degrees() - 90.0, 1e-12)
   expect bounds.south < bounds.north
+}
+
+test "a box that can't be a region is refused" {
+  expect Bounds(-181.0, 0.0, 1.0, 1.0) fails :out_of_range
+  expect Bounds(0.0, 0.0, 1.0, 90.5) fails :out_of_range
+  expect Bounds(0.0, F64.nan(), 1.0, 1.0) fails :out_of_range
+  expect Bounds(177.0, -20.0, -178.0, -15.0) fails :east_before_west
+  expect Bounds(5.0, 0.0, 5.0, 1.0) fails :no_area
+  expect Bounds(0.0, 2.0, 1.0, 1.0) fails :no_area
+}
+
+test "tiles' bounds nest and overlap just when the tiles do" {
+  var tiles = List<Tile>()
+  for zoom in 0..=3 {
+    for i in 0..1 << (2 * zoom) { tiles.push(Tile(zoom, i >> zoom, i % (1 << zoom))) }
+  }
+
+  for a in tiles {
+    for b in tiles {
+      expect a.bounds().contains(b.bounds()) == a.contains(b)
+      expect a.bounds().overlaps(b.bounds()) == (a.contains(b) or b.contains(a))
+    }
+  }
 }

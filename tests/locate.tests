@@ -1,4 +1,4 @@
-import quadkey { Tile, max_latitude, max_zoom }
+import quadkey { Bounds, Tile, max_latitude, max_zoom }
 import ./helpers { Pick }
 
 // Berlin's Brandenburg Gate, and Sydney's Opera House.
@@ -37,4 +37,15 @@ test "a point that's off the map is refused" {
   for degrees in [max_latitude.nextafter(90.0), -90.0, F64.infinity(), F64.nan()] {
     expect Tile.at_point(3, 0.0, degrees) fails :latitude(_)
   }
+}
+
+test "a tile's bounds lead back to it" (pick: Pick) {
+  expect Tile.enclosing(pick.tile().bounds()) == pick.tile()
+}
+
+test "a box is enclosed by the smallest tile that has it all" {
+  expect Tile.enclosing(Bounds(-9.1, 53.2, -8.8, 53.3)) == Tile(10, 486, 332)
+  expect Tile.enclosing(Bounds(-0.001, 51.0, 0.001, 51.001)) == Tile.world()
+  expect Tile.enclosing(Bounds(0.0, -1e-12, 1e-12, 0.0)) == Tile(31, 1 << 30, 1 << 30)
+  expect Tile.enclosing(Bounds(10.0, 80.0, 11.0, 86.0)) is none
 }
