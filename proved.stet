@@ -68,3 +68,10 @@ pub proof fn neighbors_meet(a: Tile, b: Tile) {
 
 // Every tile has some width. So the meridian that cuts a parent is strictly inside it.
 pub proof fn west_is_before_east(tile: Tile) { claim tile.bounds().west < tile.bounds().east }
+
+// The order of tiles is the order of their quadkeys as text.
+pub proof fn tiles_sort_as_their_quadkeys(a: Tile, b: Tile) {
+  claim (a < b) == (a.quadkey() < b.quadkey())
+
+  quadkey.keys_sort_alike_from(a, b, 0)
+}

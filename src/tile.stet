@@ -12,7 +12,8 @@ pub type Zoom = Int where 0 <= it <= max_zoom
 pub type Tile { path: u64, pub readonly zoom: Zoom }
   claim @path < span(0) and @path & (span(@zoom) - 1) == 0
 
-Tile is Equal
+// Comparing the path and then the zoom sorts tiles as their quadkeys would sort.
+Tile is Ordered
 
 Tile is Shown {
   fn text(self) -> Text { "{@zoom}/{@column()}/{@row()}" }

@@ -34,3 +34,13 @@ test "a bad quadkey is refused, with the reason" {
   expect Tile.from_quadkey("12 ") fails :bad_digit(2)
   expect Tile.from_quadkey("1é") fails :bad_digit(1)
 }
+
+test "tiles sort as their quadkeys do" (picks: List<Pick>) {
+  tiles = picks.map(pick => pick.tile())
+  expect tiles.sorted().map(tile => tile.quadkey()) == tiles.map(tile => tile.quadkey()).sorted()
+}
+
+test "a tile comes after its ancestors, and before their later siblings" {
+  keys = ["", "0", "00", "003", "01", "1", "2", "20", "33"]
+  expect keys.map(key => Tile.from_quadkey(key)).is_sorted()
+}
