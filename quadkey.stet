@@ -11,4 +11,4 @@ must terminate
 
 import math { pi }
 
-part src/tile, src/interleave, src/keys, src/bounds, src/locate, proofs/order
+part src/tile, src/interleave, src/keys, src/bounds, src/locate, src/walk, proofs/order

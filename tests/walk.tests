@@ -1,0 +1,131 @@
+import io
+import quadkey { Bounds, Coverage, Pyramid, Tile, max_zoom }
+import system { FakeDisk }
+import ./helpers { Pick }
+
+fn keys(tiles: [Tile]) -> List<Text> { tiles.map(tile => tile.quadkey()) }
+
+fn key_of(bounds: Bounds) -> Text {
+  (Tile.enclosing(bounds) else panic("the test was given bounds that aren't a tile's")).quadkey()
+}
+
+// A region that's made of whole tiles, which are named by their quadkeys.
+fn coverage_by_keys(region: [Text], key: Str) -> Coverage {
+  if region.any(part => key.starts_with(part)) { return :full }
+  if region.any(part => part.starts_with(key)) { :partial } else { :empty }
+}
+
+test "tiles are listed in quadkey order, with each parent before its children" {
+  tiles = Pyramid { deepest: 3 }.tiles(bounds => coverage_by_keys(["30", "031"], key_of(bounds)))
+  expect keys(tiles) == ["", "0", "03", "031", "3", "30", "300", "301", "302", "303"]
+}
+
+test "the smallest walks" {
+  expect Pyramid { deepest: max_zoom }.tiles(_ => :empty).is_empty()
+  expect Pyramid { deepest: 0 }.tiles(_ => :partial) == [Tile.world()]
+  expect Pyramid { deepest: 1, root: Tile(2, 0, 0) }.tiles(_ => :full).is_empty()
+}
+
+test "a walk reaches the last tile of the deepest zoom, and then stays finished" {
+  root = Tile.from_quadkey("3".repeat(30))
+  var walk = Pyramid { shallowest: max_zoom, deepest: max_zoom, root }.walk()
+  for digit in 0..4 {
+    expect walk.next(_ => :full) == (Tile.from_quadkey("{root.quadkey()}{digit}"), :full)
+  }
+
+  expect walk.next(_ => :full) is none and walk.next(_ => :full) is none
+}
+
+test "a box that's one tile gives that tile's ancestors and children, and no neighbor" (
+  pick: Pick,
+) {
+  tile = pick.tile()
+  key = tile.quadkey()
+  var expected = List<Tile>()
+  for size in 0..=key.size { expected.push(Tile.from_quadkey(key[..size])) }
+  if tile.children() is some(children) { expected.extend(children) }
+
+  pyramid = Pyramid { deepest: min(tile.zoom + 1, max_zoom) }
+  expect pyramid.tiles(bounds => tile.bounds().coverage(bounds)) == expected
+}
+
+type ShallowZoom = Int where 0 <= it <= 4
+data ShallowPick { zoom: ShallowZoom, digits: u8 }
+
+fn ShallowPick.key(self) -> Text { u64(@digits).to_radix(4, 4).last_bytes(@zoom) }
+
+test "a walk matches asking about each tile alone" (
+  parts: List<ShallowPick>,
+  root: ShallowPick,
+  zooms: (ShallowZoom, ShallowZoom),
+) {
+  region = parts.map(part => part.key())
+  shallowest = min(zooms.0, zooms.1)
+  deepest = max(zooms.0, zooms.1)
+  var expected = List<(Text, Coverage)>()
+  for zoom in shallowest..=deepest {
+    for digits in 0..1 << (2 * zoom) {
+      key = ShallowPick { zoom, digits: u8(digits) }.key()
+      coverage = coverage_by_keys(region, key)
+      if key.starts_with(root.key()) and coverage != :empty { expected.push((key, coverage)) }
+    }
+  }
+
+  expected.sort_by(((key, _)) => key[..])
+
+  var walk = Pyramid { shallowest, deepest, root: Tile.from_quadkey(root.key()) }.walk()
+  var found = List<(Text, Coverage)>()
+  while walk.next(bounds => coverage_by_keys(region, key_of(bounds))) is some((tile, coverage)) {
+    found.push((tile.quadkey(), coverage))
+  }
+
+  expect found == expected
+}
+
+port Outlines {
+  coverage(key: Str) readonly -> Coverage
+}
+
+type StoredOutlines { region: List<Text> }
+
+StoredOutlines is Outlines {
+  fn coverage(self, key: Str) -> Coverage { coverage_by_keys(@region, key) }
+}
+
+test "the test is asked once about the root and each partial tile's children, and no more"
+    with Outlines = StoredOutlines { region: ["1", "32"] } {
+  tiles = Pyramid { shallowest: 6, deepest: 6 }.tiles(bounds => Outlines.coverage(key_of(bounds)))
+  expect tiles.size == 1024 + 256
+  expect Outlines.coverage.calls.map(call => call.args.key)
+    == ["", "0", "1", "2", "3", "30", "31", "32", "33"]
+}
+
+test "if the test contradicts itself, its answer for the ancestor stands" {
+  tiles = Pyramid { deepest: 2 }.tiles(bounds => match key_of(bounds) {
+    "" => :partial
+    "0" | "10" => :full
+    else => :empty
+  })
+
+  expect keys(tiles) == ["", "0", "00", "01", "02", "03"]
+}
+
+fn read_coverage(bounds: Bounds) -> Coverage {
+  Coverage.from_name(io.read_text("tile{key_of(bounds)}")) else panic("the file names no coverage")
+}
+
+test "a test may read files, and a walk goes on from where one failed" with Fs = FakeDisk.new() {
+  for (key, answer) in [("", "partial"), ("0", "empty"), ("2", "full"), ("3", "empty")] {
+    Fs.files["tile{key}"] = copy answer.bytes
+  }
+
+  pyramid = Pyramid { shallowest: 1, deepest: 1 }
+  expect pyramid.tiles(read_coverage) fails io.Error { reason: :missing, .. }
+
+  var walk = pyramid.walk()
+  expect walk.next(read_coverage) fails io.Error { reason: :missing, .. }
+  Fs.files["tile1"] = copy "partial".bytes
+  expect walk.next(read_coverage) == (Tile(1, 1, 0), :partial)
+  expect walk.next(read_coverage) == (Tile(1, 0, 1), :full)
+  expect walk.next(read_coverage) is none
+}
