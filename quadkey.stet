@@ -11,4 +11,11 @@ must terminate
 
 import math { pi }
 
-part src/tile, src/interleave, src/keys, src/bounds, src/locate, src/walk, proofs/order
+part src/tile
+part src/interleave
+part src/keys
+part src/bounds
+part src/locate
+part src/walk
+part proofs/order
+part proofs/walking

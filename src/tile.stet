@@ -9,8 +9,8 @@ pub type Zoom = Int where 0 <= it <= max_zoom
 
 // `path` has the quadkey's digits, two bits each, padded with zeros to max_zoom digits. That's also
 // the tile's place among the tiles of max_zoom: it covers `span(zoom)` of them, starting at `path`.
-pub type Tile { path: u64, pub readonly zoom: Zoom }
-  claim @path < span(0) and @path & (span(@zoom) - 1) == 0
+pub type Tile { path: u64, pub readonly zoom: Zoom } where path < 1 << (2 * max_zoom)
+  claim @path & (span(@zoom) - 1) == 0
 
 // Comparing the path and then the zoom sorts tiles as their quadkeys would sort.
 Tile is Ordered

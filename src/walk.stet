@@ -17,8 +17,34 @@ pub fn Pyramid.has(self, tile: Tile) -> Bool {
 // Lists the tiles that the test accepts, in quadkey order. If they may not fit in memory, use
 // `walk`.
 pub fn Pyramid.tiles<E>(self, test: readonly fn(Bounds) -> Coverage fails E) -> List<Tile> fails E {
+  claim if succeeds {
+    every i in 1..result.size { result[i - 1] < result[i] }
+  }
+
+  claim if succeeds {
+    every tile in result { @has(tile) }
+  }
+
+  claim if succeeds and is_consistent(test) {
+    every tile: Tile { result.has(tile) == (@has(tile) and accepts(test, tile)) }
+  }
+
   var walk = @walk(), tiles = List<Tile>()
-  while walk.next(test) is some((tile, _)) { tiles.push(tile) }
+  while walk.next(test) is some((tile, _)) {
+    invariant walk.pyramid == self and walk.agrees_with(test)
+    invariant every i in 1..tiles.size { tiles[i - 1] < tiles[i] }
+    invariant every done in tiles { @has(done) and walk.has_passed(done) }
+    invariant if is_consistent(test) {
+      every other: Tile {
+        tiles.has(other) == (@has(other) and accepts(test, other) and walk.has_passed(other))
+      }
+    }
+
+    decreases walk.distance_left()
+
+    tiles.push(tile)
+  }
+
   tiles
 }
 
@@ -30,8 +56,16 @@ pub type Walk {
   // The latest tile that the test called full.
   last_full: Tile?,
 }
+  claim if @position is some(tile) {
+    @pyramid.root.contains(tile) and tile.zoom <= @pyramid.deepest
+  }
 
 pub fn Pyramid.walk(self) -> Walk {
+  claim result.pyramid == self and result.last_full is none
+  claim every tile: Tile {
+    if @has(tile) { not result.has_passed(tile) }
+  }
+
   Walk {
     pyramid: self,
     position: if @root.zoom <= @deepest { @root } else { none },
@@ -44,14 +78,67 @@ pub fn Pyramid.walk(self) -> Walk {
 // above `shallowest`. If it fails, the walk stays at that tile, and the next call asks again.
 pub fn Walk.next<E>(edit self, test: readonly fn(Bounds) -> Coverage fails E) -> (Tile, Coverage)?
     fails E {
+  spec before = old self
+  claim @pyramid == before.pyramid
+  claim if before.agrees_with(test) { @agrees_with(test) }
+
+  // It only moves forward, and the tile that it returns is one that this call passed.
+  claim every tile: Tile {
+    if before.has_passed(tile) { @has_passed(tile) }
+  }
+
+  claim if succeeds and result is none { @position is none }
+  claim if succeeds and result is some((tile, _)) {
+    @pyramid.has(tile)
+      and not before.has_passed(tile)
+      and @has_passed(tile)
+      and @distance_left() < before.distance_left()
+  }
+
+  // That tile is accepted, and no other that it passed is, even if it then failed.
+  spec is_sound = is_consistent(test) and before.agrees_with(test)
+  claim if succeeds and is_sound and result is some((tile, coverage)) {
+    coverage != :empty and answer(test, tile) == coverage
+  }
+
+  claim if is_sound {
+    every tile: Tile {
+      if @pyramid.has(tile)
+          and accepts(test, tile)
+          and @has_passed(tile)
+          and not before.has_passed(tile) {
+        succeeds and result is some((found, _)) and found == tile
+      }
+    }
+  }
+
   while @position is some(tile) {
-    coverage = @coverage_of(tile, test)
-    if coverage != :empty and tile.zoom < @pyramid.deepest {
-      @position = tile.child(0)
-    } else {
-      @position = tile.after_subtree(@pyramid.root)
+    invariant @pyramid == before.pyramid and @distance_left() <= before.distance_left()
+    invariant if before.agrees_with(test) { @agrees_with(test) }
+    invariant every other: Tile {
+      if before.has_passed(other) { @has_passed(other) }
     }
 
+    invariant if is_sound {
+      every other: Tile {
+        if @pyramid.has(other) and accepts(test, other) and @has_passed(other) {
+          before.has_passed(other)
+        }
+      }
+    }
+
+    decreases @distance_left()
+
+    coverage = @coverage_of(tile, test)
+    prove if is_sound and coverage == :empty {
+      every other: Tile {
+        if tile.contains(other) { answer(test, other) == :empty }
+      }
+    } by {
+      answer_holds_below(test, tile)
+    }
+
+    @move_on(tile, coverage != :empty)
     if coverage != :empty and tile.zoom >= @pyramid.shallowest { return (tile, coverage) }
   }
 
@@ -63,21 +150,124 @@ fn Walk.coverage_of<E>(
   tile: Tile,
   test: readonly fn(Bounds) -> Coverage fails E,
 ) -> Coverage fails E {
-  if @last_full is some(full) and full.contains(tile) { return :full }
+  claim @pyramid == old @pyramid and @position == old @position
+  claim if (old self).agrees_with(test) { @agrees_with(test) }
+  claim if succeeds and is_consistent(test) and (old self).agrees_with(test) {
+    answer(test, tile) == result
+  }
+
+  if @last_full is some(full) and full.contains(tile) {
+    proof answer_holds_below(test, full)
+    return :full
+  }
+
   coverage = test(tile.bounds())
   if coverage == :full { @last_full = tile }
   coverage
 }
 
+// Passes the tile that the walk is at. If that isn't accepted, it passes all that's below it too.
+fn Walk.move_on(edit self, tile: Tile, is_accepted: Bool) {
+  proved require @position == tile
+  claim @pyramid == old @pyramid and @last_full == old @last_full
+  claim @distance_left() < (old self).distance_left()
+  claim @has_passed(tile)
+  claim every other: Tile {
+    if (old self).has_passed(other) { @has_passed(other) }
+  }
+
+  claim every other: Tile {
+    if @pyramid.has(other) and @has_passed(other) and not (old self).has_passed(other) {
+      other == tile or (not is_accepted and tile.contains(other))
+    }
+  }
+
+  if is_accepted and tile.zoom < @pyramid.deepest {
+    proof first_child_is_next(tile, @pyramid.root)
+    @position = tile.child(0)
+  } else {
+    @position = tile.after_subtree(@pyramid.root)
+  }
+}
+
 // Returns the first tile in `root` that comes after this one and all that's below it. The addition
 // carries past any 3s at the end of the quadkey, and the zeros that they leave are dropped.
 fn Tile.after_subtree(self, root: Tile) -> Tile? {
-  path = @path + span(@zoom)
-  if path >= root.path + span(root.zoom) { return none }
+  proved require root.contains(self)
+  claim if result is some(next) {
+    root.contains(next) and next.zoom <= @zoom and next.path > @path
+  }
+
+  claim every other: Tile {
+    if root.contains(other) and self < other and not @contains(other) {
+      result is some(next) and next <= other
+    }
+  }
+
+  proof contains_by_paths(self)
+  proof contains_by_paths(root)
+  if @end() >= root.end() { return none }
+  largest_tile_at(@end())
+}
+
+// The path that comes just after the last one in this tile.
+fn Tile.end(self) -> u64 {
+  claim @path < result <= span(0) by bits
+  claim result & (span(@zoom) - 1) == 0 by bits
+
+  @path + span(@zoom)
+}
+
+// Of the tiles that start at this path, the one with the shortest quadkey.
+fn largest_tile_at(path: u64) -> Tile {
+  require 0 < path < span(0)
+  claim result.path == path
+  claim every zoom in 0..=max_zoom {
+    if path & (span(zoom) - 1) == 0 { result.zoom <= zoom }
+  } by bits
+
   Tile { path, zoom: max_zoom - path.trailing_zeros() / 2 }
 }
 
 // The coverage test for a region that's a box, as in `pyramid.tiles(tile => box.coverage(tile))`.
 pub fn Bounds.coverage(self, tile: Bounds) -> Coverage {
   if @contains(tile) { :full } else if @overlaps(tile) { :partial } else { :empty }
+}
+
+// The claims above are written in these words.
+
+// What the test says about a tile when it's asked about that tile alone, or none if it fails.
+pub spec fn answer<E>(test: readonly fn(Bounds) -> Coverage fails E, tile: Tile) -> Coverage? {
+  some(test(tile.bounds())) catch _ { none }
+}
+
+pub spec fn accepts<E>(test: readonly fn(Bounds) -> Coverage fails E, tile: Tile) -> Bool {
+  answer(test, tile) == :partial or answer(test, tile) == :full
+}
+
+// The test never contradicts itself: an empty tile's children are empty, and a full tile's are
+// full.
+pub spec fn is_consistent<E>(test: readonly fn(Bounds) -> Coverage fails E) -> Bool {
+  every tile: Tile {
+    if tile.parent() is some(parent) and answer(test, parent) is some(:empty | :full) {
+      answer(test, tile) == answer(test, parent)
+    }
+  }
+}
+
+pub spec fn Walk.has_passed(self, tile: Tile) -> Bool {
+  if @position is some(position) { tile < position } else { true }
+}
+
+// What the walk remembers is what this test says. That's so if it has had no other test.
+pub spec fn Walk.agrees_with<E>(self, test: readonly fn(Bounds) -> Coverage fails E) -> Bool {
+  if @last_full is some(full) { answer(test, full) == :full } else { true }
+}
+
+// A number that each move makes smaller, which shows that a walk ends.
+pub spec fn Walk.distance_left(self) -> Int {
+  claim result >= 0
+
+  tile = @position else return 0
+  (Int(span(0)) - Int(tile.path)) * (max_zoom + 1) - tile.zoom
 }

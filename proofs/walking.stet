@@ -1,0 +1,51 @@
+// The lemmas that the walk's proof uses.
+
+part of quadkey
+
+// No tile comes between a tile and its first child.
+proof fn first_child_is_next(tile: Tile, root: Tile) {
+  require tile.zoom < max_zoom, root.contains(tile)
+  claim tile.child(0).path == tile.path and root.contains(tile.child(0)) by bits
+}
+
+// A consistent test's answer of empty or full holds at every depth below the tile.
+proof fn answer_holds_below<E>(test: readonly fn(Bounds) -> Coverage fails E, top: Tile) {
+  claim every tile: Tile {
+    if is_consistent(test) and answer(test, top) is some(:empty | :full) and top.contains(tile) {
+      answer(test, tile) == answer(test, top)
+    }
+  } by {
+    answer_holds_at(test, top, tile)
+  }
+}
+
+proof fn answer_holds_at<E>(test: readonly fn(Bounds) -> Coverage fails E, top: Tile, tile: Tile) {
+  require is_consistent(test), answer(test, top) is some(:empty | :full), top.contains(tile)
+  decreases tile.zoom
+  claim answer(test, tile) == answer(test, top)
+
+  if tile.zoom == top.zoom {
+    prove tile == top by bits
+  } else {
+    parent = tile.ancestor(tile.zoom - 1)
+    prove tile.parent() == parent
+    prove top.contains(parent) by bits
+    answer_holds_at(test, top, parent)
+  }
+}
+
+// What's below a tile is one run of paths.
+proof fn contains_by_paths(tile: Tile) {
+  claim every other: Tile {
+    tile.contains(other) == (other.zoom >= tile.zoom and tile.path <= other.path < tile.end())
+  } by {
+    prove tile.contains(other)
+      == (other.zoom >= tile.zoom and tile.path <= other.path < tile.end()) by bits
+  }
+
+  claim every other: Tile {
+    if tile.path < other.path < tile.end() { other.zoom > tile.zoom }
+  } by {
+    prove not (tile.path < other.path < tile.end()) or other.zoom > tile.zoom by bits
+  }
+}
