@@ -12,6 +12,7 @@ internal proof fn keys_sort_alike_from(a: Tile, b: Tile, at: Int) {
 
   less_past(a.quadkey().bytes, b.quadkey().bytes, at)
   if at == min(a.zoom, b.zoom) {
+    // One key has ended, and the shorter comes first.
     prove (a < b) == (a.zoom < b.zoom) by bits
   } else if a.digit(at) != b.digit(at) {
     prove (a < b) == (a.digit(at) < b.digit(at)) by bits

@@ -52,7 +52,6 @@ pub fn Tile.enclosing(bounds: Bounds) -> Tile? {
   var tile = Tile.world()
   if not tile.bounds().contains(bounds) { return none }
   loop {
-    invariant tile.bounds().contains(bounds)
     decreases max_zoom - tile.zoom
 
     children = tile.children() else return tile

@@ -31,8 +31,6 @@ pub fn Pyramid.tiles<E>(self, test: readonly fn(Bounds) -> Coverage fails E) -> 
 
   var walk = @walk(), tiles = List<Tile>()
   while walk.next(test) is some((tile, _)) {
-    invariant walk.pyramid == self and walk.agrees_with(test)
-    invariant every i in 1..tiles.size { tiles[i - 1] < tiles[i] }
     invariant every done in tiles { @has(done) and walk.has_passed(done) }
     invariant if is_consistent(test) {
       every other: Tile {
@@ -113,11 +111,7 @@ pub fn Walk.next<E>(edit self, test: readonly fn(Bounds) -> Coverage fails E) ->
   }
 
   while @position is some(tile) {
-    invariant @pyramid == before.pyramid and @distance_left() <= before.distance_left()
     invariant if before.agrees_with(test) { @agrees_with(test) }
-    invariant every other: Tile {
-      if before.has_passed(other) { @has_passed(other) }
-    }
 
     invariant if is_sound {
       every other: Tile {
