@@ -15,3 +15,9 @@
 5. If the test never contradicts its answer for a parent, a walk gives exactly the tiles that the test accepts.
 6. A walk gives its tiles in quadkey order, and none twice.
 7. The test is never asked about a tile below one that it called empty or full, and it can't change what it reads.
+
+## Other rules
+- A walk never asks about the tiles above its `root`, and doesn't list them.
+- A pyramid whose `root` is deeper than its `deepest` has no tiles.
+- Making a pyramid whose `shallowest` is more than its `deepest`, or passing a `Zoom` outside 0 to 31, is the caller's bug, and panics. `Zoom.of(n)` tests a number from outside.
+- A quadkey is read exactly as it's given, so one with spaces around it is refused.
