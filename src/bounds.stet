@@ -41,13 +41,51 @@ pub fn Bounds.new(west: F64, south: F64, east: F64, north: F64) -> Bounds fails 
   Bounds { west, south, east, north }
 }
 
+// Whether every point of the other box is in this one. They may share a side.
 pub fn Bounds.contains(self, other: Bounds) -> Bool {
+  claim if other.has_area() {
+    result == every point: (F64, F64) {
+      if other.has_point(point) { @has_point(point) }
+    }
+  }
+
+  prove if other.has_area() {
+    other.has_point((other.west, other.south)) and other.has_point((other.east, other.north))
+  }
+
   @west <= other.west and other.east <= @east and @south <= other.south and other.north <= @north
 }
 
 // Whether the two share some area. Boxes that only touch at a side or a corner don't.
 pub fn Bounds.overlaps(self, other: Bounds) -> Bool {
+  claim if @has_area() and other.has_area() { result == @intersection(other).has_area() }
+
   @west < other.east and other.west < @east and @south < other.north and other.south < @north
+}
+
+// It's proved that `Bounds.new` only gives boxes that have some area. That every tile has some is
+// only checked, by slow/every_row.stet.
+pub spec fn Bounds.has_area(self) -> Bool { @west < @east and @south < @north }
+
+// A point is a longitude and a latitude. One that's on a side counts.
+pub spec fn Bounds.has_point(self, point: (F64, F64)) -> Bool {
+  @west <= point.0 <= @east and @south <= point.1 <= @north
+}
+
+// The points that are in both boxes.
+pub spec fn Bounds.intersection(self, other: Bounds) -> Bounds {
+  claim if @has_area() and other.has_area() {
+    every point: (F64, F64) {
+      result.has_point(point) == (@has_point(point) and other.has_point(point))
+    }
+  }
+
+  Bounds {
+    west: max(@west, other.west),
+    south: max(@south, other.south),
+    east: min(@east, other.east),
+    north: min(@north, other.north),
+  }
 }
 
 // A line of the grid that the tiles of max_zoom make, counted from the west or the north. Every

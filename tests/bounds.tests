@@ -61,3 +61,40 @@ test "tiles' bounds nest and overlap just when the tiles do" {
     }
   }
 }
+
+// Each number has the floats just before and after it, so that two boxes' sides can be equal, or
+// as close as they can be without that.
+fn close_degrees() -> List<F64> {
+  var degrees = List<F64>()
+  for middle in [-45.0, 0.0, 66.5] {
+    degrees.extend([middle.nextafter(-90.0), middle, middle.nextafter(90.0)])
+  }
+
+  degrees
+}
+
+// A box that goes from one of those to another, in one direction.
+fn strip(is_across: Bool, from: Int, to: Int) -> Bounds {
+  low = close_degrees()[from]
+  high = close_degrees()[to]
+  if is_across { Bounds(low, 0.0, high, 1.0) } else { Bounds(0.0, low, 1.0, high) }
+}
+
+test "boxes compare exactly, down to the last float of each side" {
+  is_across = each(true, false)
+  var spans = List<(Int, Int)>()
+  for to in 0..close_degrees().size {
+    for from in 0..to { spans.push((from, to)) }
+  }
+
+  for a in spans {
+    for b in spans {
+      // How many of the gaps between those floats are in both boxes.
+      gaps = max(min(a.1, b.1) - max(a.0, b.0), 0)
+      first = strip(is_across, a.0, a.1)
+      second = strip(is_across, b.0, b.1)
+      expect first.contains(second) == (gaps == b.1 - b.0)
+      expect first.overlaps(second) == (gaps > 0)
+    }
+  }
+}
