@@ -75,3 +75,11 @@ pub proof fn tiles_sort_as_their_quadkeys(a: Tile, b: Tile) {
 
   quadkey.keys_sort_alike_from(a, b, 0)
 }
+
+// No hole is left in a region: a tile that has a point from inside a box is never called empty.
+pub proof fn box_loses_no_point(box: Bounds, tile: Bounds, point: (F64, F64)) {
+  require tile.has_area(), tile.has_point(point)
+  require box.west < point.0 < box.east, box.south < point.1 < box.north
+
+  claim box.coverage(tile) != :empty
+}
