@@ -1,6 +1,6 @@
 // The laws that relate several of the package's calls. Nothing imports this file.
 
-import ./quadkey { Bounds, Tile }
+import ./quadkey { Bounds, Pyramid, Tile, is_consistent, max_zoom }
 
 // A tile's coordinates name it, and no other.
 pub proof fn coordinates_lead_back(tile: Tile) {
@@ -82,4 +82,79 @@ pub proof fn box_loses_no_point(box: Bounds, tile: Bounds, point: (F64, F64)) {
   require box.west < point.0 < box.east, box.south < point.1 < box.north
 
   claim box.coverage(tile) != :empty
+}
+
+// The prover can't follow rounding through sinh and atan, so the laws below suppose this, and
+// slow/every_row.stet checks it for each row.
+pub spec fn deepest_rows_have_height() -> Bool {
+  every tile: Tile {
+    if tile.zoom == max_zoom and tile.column() == 0 { tile.bounds().south < tile.bounds().north }
+  }
+}
+
+// No tile is flat or upside down. So the parallel that cuts a parent is strictly inside it.
+pub proof fn every_tile_has_area(tile: Tile) {
+  require deepest_rows_have_height()
+  decreases max_zoom - tile.zoom
+  claim tile.bounds().has_area()
+
+  west_is_before_east(tile)
+  if tile.children() is some(children) {
+    children_cover_their_parent(tile)
+    every_tile_has_area(children[0])
+    every_tile_has_area(children[2])
+  } else {
+    first = Tile(max_zoom, 0, tile.row())
+    prove first.bounds().south < first.bounds().north
+  }
+}
+
+// A tile's bounds are inside its parent's.
+pub proof fn tile_is_inside_its_parent(tile: Tile) {
+  require deepest_rows_have_height()
+
+  claim if tile.parent() is some(parent) { parent.bounds().contains(tile.bounds()) }
+
+  if tile.parent() is some(parent) and parent.children() is some(children) {
+    tile_is_a_child_of_its_parent(tile)
+    children_cover_their_parent(parent)
+    every_tile_has_area(children[0])
+    every_tile_has_area(children[3])
+  }
+}
+
+// A box's coverage test never contradicts itself.
+pub proof fn box_is_consistent(box: Bounds) {
+  require deepest_rows_have_height()
+
+  claim is_consistent(bounds => box.coverage(bounds))
+
+  prove every tile: Tile {
+    tile.bounds().has_area()
+      and if tile.parent() is some(parent) { parent.bounds().contains(tile.bounds()) } else { true }
+  } by {
+    every_tile_has_area(tile)
+    tile_is_inside_its_parent(tile)
+  }
+}
+
+// README.md's example: a walk of a box gives exactly the tiles that share some area with it.
+pub fn tiles_of_a_box(pyramid: Pyramid, box: Bounds) -> List<Tile> {
+  claim if deepest_rows_have_height() and box.has_area() {
+    every tile: Tile {
+      result.has(tile) == (pyramid.has(tile) and box.intersection(tile.bounds()).has_area())
+    }
+  }
+
+  prove if deepest_rows_have_height() { is_consistent(bounds => box.coverage(bounds)) } by {
+    box_is_consistent(box)
+  }
+
+  prove every tile: Tile {
+    if deepest_rows_have_height() { tile.bounds().has_area() }
+  } by {
+    every_tile_has_area(tile)
+  }
+
+  pyramid.tiles(bounds => box.coverage(bounds))
 }
