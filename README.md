@@ -69,7 +69,7 @@ The proofs about walks are for any test whose answer depends only on the bounds 
 
 ## What's only tested
 - That the degrees are Web Mercator's. They're compared with the textbook formulas.
-- That each tile's south is below its north, so that the parallel which cuts a parent is inside it. slow/every_row.stet checks all 2^31 rows.
+- That each tile's south is below its north, so that the parallel which cuts a parent is inside it. checks/every_row.stet checks all 2^31 rows.
 - How boxes compare, and that `enclosing` leads from a tile's bounds back to that tile.
 - That your test is asked once about each tile that it has to be, and never below one that's empty or full.
 - Large walks. test/large_walk.stet counts 228 million tiles, at about 2 ns each in an optimized build.

@@ -85,7 +85,7 @@ pub proof fn box_loses_no_point(box: Bounds, tile: Bounds, point: (F64, F64)) {
 }
 
 // The prover can't follow rounding through sinh and atan, so the laws below suppose this, and
-// slow/every_row.stet checks it for each row.
+// checks/every_row.stet checks it for each row.
 pub spec fn deepest_rows_have_height() -> Bool {
   every tile: Tile {
     if tile.zoom == max_zoom and tile.column() == 0 { tile.bounds().south < tile.bounds().north }

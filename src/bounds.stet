@@ -64,7 +64,7 @@ pub fn Bounds.overlaps(self, other: Bounds) -> Bool {
 }
 
 // It's proved that `Bounds.new` only gives boxes that have some area. That every tile has some is
-// only checked, by slow/every_row.stet.
+// only checked, by checks/every_row.stet.
 pub spec fn Bounds.has_area(self) -> Bool { @west < @east and @south < @north }
 
 // A point is a longitude and a latitude. One that's on a side counts.
