@@ -1,6 +1,6 @@
 // The laws that relate several of the package's calls. Nothing imports this file.
 
-import ./quadkey { Bounds, Pyramid, Tile, is_consistent, max_zoom }
+import ./quadkey { Bounds, Coverage, Pyramid, Tile, accepts, answer, is_consistent, max_zoom }
 
 // A tile's coordinates name it, and no other.
 pub proof fn coordinates_lead_back(tile: Tile) {
@@ -157,4 +157,36 @@ pub fn tiles_of_a_box(pyramid: Pyramid, box: Bounds) -> List<Tile> {
   }
 
   pyramid.tiles(bounds => box.coverage(bounds))
+}
+
+// A walk is generic, so its claims are only proved for the kinds of test that something passes it.
+// These two pass it every test that can't fail, and every test that can. Without the second,
+// nothing would be proved about failures, and `stet prove` would still pass.
+pub fn tiles_under_any_test(pyramid: Pyramid, test: readonly fn(Bounds) -> Coverage) -> List<Tile> {
+  claim if is_consistent(test) {
+    every tile: Tile {
+      result.has(tile) == (pyramid.has(tile) and accepts(test, tile))
+    }
+  }
+
+  pyramid.tiles(test)
+}
+
+pub data Failure { reason: Text }
+
+pub fn tiles_under_any_failing_test(
+  pyramid: Pyramid,
+  test: readonly fn(Bounds) -> Coverage fails Failure,
+) -> List<Tile> fails Failure {
+  claim if succeeds and is_consistent(test) {
+    every tile: Tile {
+      result.has(tile) == (pyramid.has(tile) and accepts(test, tile))
+    }
+  }
+
+  claim if fails {
+    any tile: Tile { answer(test, tile) is none }
+  }
+
+  pyramid.tiles(test)
 }

@@ -49,3 +49,11 @@ proof fn contains_by_paths(tile: Tile) {
     prove not (tile.path < other.path < tile.end()) or other.zoom > tile.zoom by bits
   }
 }
+
+// A test that rules nothing out gives the whole pyramid. This call also has `stet prove` build a
+// walk from quadkey.stet alone, where it would otherwise list the loops' steps as not built.
+internal fn whole_pyramid(pyramid: Pyramid) -> List<Tile> {
+  claim every tile: Tile { result.has(tile) == pyramid.has(tile) }
+
+  pyramid.tiles(_ => :partial)
+}

@@ -47,16 +47,14 @@ pub fn Pyramid.tiles<E>(self, test: readonly fn(Bounds) -> Coverage fails E) -> 
 }
 
 // A walk that's in progress. It needs no stack, since a tile's path says which tile comes after it.
+// A `where` holds whatever test it's given, and a claim would only cover those in the program.
 pub type Walk {
   pyramid: Pyramid,
   // The next tile to look at, or none at the end.
   position: Tile?,
   // The latest tile that the test called full.
   last_full: Tile?,
-}
-  claim if @position is some(tile) {
-    @pyramid.root.contains(tile) and tile.zoom <= @pyramid.deepest
-  }
+} where position is not some(tile) or (pyramid.root.contains(tile) and tile.zoom <= pyramid.deepest)
 
 pub fn Pyramid.walk(self) -> Walk {
   claim result.pyramid == self and result.last_full is none
@@ -85,7 +83,11 @@ pub fn Walk.next<E>(edit self, test: readonly fn(Bounds) -> Coverage fails E) ->
     if before.has_passed(tile) { @has_passed(tile) }
   }
 
-  claim if succeeds and result is none { @position is none }
+  // It only gives no tile at the end, or at a tile where the test fails.
+  claim if fails or result is none {
+    if @position is some(tile) { fails and answer(test, tile) is none } else { succeeds }
+  }
+
   claim if succeeds and result is some((tile, _)) {
     @pyramid.has(tile)
       and not before.has_passed(tile)
@@ -146,7 +148,9 @@ fn Walk.coverage_of<E>(
 ) -> Coverage fails E {
   claim @pyramid == old @pyramid and @position == old @position
   claim if (old self).agrees_with(test) { @agrees_with(test) }
-  claim if succeeds and is_consistent(test) and (old self).agrees_with(test) {
+  claim if fails {
+    answer(test, tile) is none
+  } else if is_consistent(test) and (old self).agrees_with(test) {
     answer(test, tile) == result
   }
 
