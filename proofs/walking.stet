@@ -50,10 +50,50 @@ proof fn contains_by_paths(tile: Tile) {
   }
 }
 
-// A test that rules nothing out gives the whole pyramid. This call also has `stet prove` build a
-// walk from quadkey.stet alone, where it would otherwise list the loops' steps as not built.
-internal fn whole_pyramid(pyramid: Pyramid) -> List<Tile> {
-  claim every tile: Tile { result.has(tile) == pyramid.has(tile) }
+// Whatever contains one of a tile's ancestors contains the tile.
+proof fn what_is_above_contains(tile: Tile) {
+  claim every top: Tile {
+    every above: Tile {
+      if top.contains(above) and above.is_above(tile) { top.contains(tile) }
+    }
+  } by {
+    prove top.contains(tile) by bits
+  }
+}
 
-  pyramid.tiles(_ => :partial)
+// Moving down adds one ancestor.
+proof fn what_is_above_a_child(tile: Tile) {
+  require tile.zoom < max_zoom
+  claim every above: Tile {
+    if above.is_above(tile.child(0)) { above.is_above(tile) or above == tile }
+  } by {
+    prove above.contains(tile) by bits
+    prove above.zoom < tile.zoom or above == tile by bits
+  }
+}
+
+// Moving past a subtree adds none.
+proof fn what_is_above_the_next(tile: Tile) {
+  require tile.end() < span(0)
+  claim every above: Tile {
+    if above.is_above(largest_tile_at(tile.end())) { above.is_above(tile) }
+  } by {
+    next = largest_tile_at(tile.end())
+    prove next.zoom <= tile.zoom
+    prove above.path != next.path
+    contains_by_paths(above)
+    prove above.path < tile.end() < above.end()
+    contains_by_paths(tile)
+  }
+}
+
+// A test that always gives one answer lists the whole pyramid, or none of it. This call also has
+// `stet prove` build a walk from quadkey.stet alone, or it would list the loops' steps as not
+// built.
+internal fn tiles_under_one_answer(pyramid: Pyramid, coverage: Coverage) -> List<Tile> {
+  claim every tile: Tile {
+    result.has(tile) == (pyramid.has(tile) and coverage != :empty)
+  }
+
+  pyramid.tiles(_ => coverage)
 }

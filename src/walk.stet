@@ -29,8 +29,11 @@ pub fn Pyramid.tiles<E>(self, test: readonly fn(Bounds) -> Coverage fails E) -> 
     every tile: Tile { result.has(tile) == (@has(tile) and accepts(test, tile)) }
   }
 
+  claim before ask(tile, _) { needs_asking(test, @root, tile) } except [test]
+
   var walk = @walk(), tiles = List<Tile>()
   while walk.next(test) is some((tile, _)) {
+    invariant walk.came_down_by(test)
     invariant every done in tiles { @has(done) and walk.has_passed(done) }
     invariant if is_consistent(test) {
       every other: Tile {
@@ -112,7 +115,14 @@ pub fn Walk.next<E>(edit self, test: readonly fn(Bounds) -> Coverage fails E) ->
     }
   }
 
+  // The test isn't asked about anything below a tile that it calls empty or full.
+  claim if before.came_down_by(test) { @came_down_by(test) }
+  claim before ask(tile, _) {
+    if (old self).came_down_by(test) { needs_asking(test, (old self).pyramid.root, tile) }
+  } except [test]
+
   while @position is some(tile) {
+    invariant if before.came_down_by(test) { @came_down_by(test) }
     invariant if before.agrees_with(test) { @agrees_with(test) }
 
     invariant if is_sound {
@@ -154,14 +164,26 @@ fn Walk.coverage_of<E>(
     answer(test, tile) == result
   }
 
+  proved require @position == tile
+  claim if (old self).came_down_by(test) {
+    @came_down_by(test)
+      and if succeeds and result != :empty { @goes_below(test, tile) } else { true }
+  }
+
+  proof what_is_above_contains(tile)
   if @last_full is some(full) and full.contains(tile) {
     proof answer_holds_below(test, full)
     return :full
   }
 
-  coverage = test(tile.bounds())
+  coverage = ask(tile, test)
   if coverage == :full { @last_full = tile }
   coverage
+}
+
+// Every call of the test has to go through here, since a claim can only name a function's calls.
+fn ask<E>(tile: Tile, test: readonly fn(Bounds) -> Coverage fails E) -> Coverage fails E {
+  test(tile.bounds())
 }
 
 // Passes the tile that the walk is at. If that isn't accepted, it passes all that's below it too.
@@ -180,8 +202,15 @@ fn Walk.move_on(edit self, tile: Tile, is_accepted: Bool) {
     }
   }
 
+  claim if @position is some(next) {
+    every above: Tile {
+      if above.is_above(next) { above.is_above(tile) or (is_accepted and above == tile) }
+    }
+  }
+
   if is_accepted and tile.zoom < @pyramid.deepest {
     proof first_child_is_next(tile, @pyramid.root)
+    proof what_is_above_a_child(tile)
     @position = tile.child(0)
   } else {
     @position = tile.after_subtree(@pyramid.root)
@@ -202,9 +231,16 @@ fn Tile.after_subtree(self, root: Tile) -> Tile? {
     }
   }
 
+  claim if result is some(next) {
+    every above: Tile {
+      if above.is_above(next) { above.is_above(self) }
+    }
+  }
+
   proof contains_by_paths(self)
   proof contains_by_paths(root)
   if @end() >= root.end() { return none }
+  proof what_is_above_the_next(self)
   largest_tile_at(@end())
 }
 
@@ -261,6 +297,36 @@ pub spec fn is_consistent<E>(test: readonly fn(Bounds) -> Coverage fails E) -> B
       answer(test, tile) == answer(test, parent)
     }
   }
+}
+
+// The tile is in the root, and the test calls each tile partial on the way down to it.
+pub spec fn needs_asking<E>(
+  test: readonly fn(Bounds) -> Coverage fails E,
+  root: Tile,
+  tile: Tile,
+) -> Bool {
+  root.contains(tile) and every above: Tile {
+    if root.contains(above) and above.is_above(tile) { answer(test, above) == :partial }
+  }
+}
+
+spec fn Tile.is_above(self, other: Tile) -> Bool { @contains(other) and @zoom < other.zoom }
+
+// The test let the walk come down to where it is. That's so if it has had no other test.
+pub spec fn Walk.came_down_by<E>(self, test: readonly fn(Bounds) -> Coverage fails E) -> Bool {
+  every above: Tile {
+    if @position is some(tile) and @pyramid.root.contains(above) and above.is_above(tile) {
+      @goes_below(test, above)
+    }
+  }
+}
+
+spec fn Walk.goes_below<E>(
+  self,
+  test: readonly fn(Bounds) -> Coverage fails E,
+  tile: Tile,
+) -> Bool {
+  answer(test, tile) == :partial or (@last_full is some(full) and full.contains(tile))
 }
 
 pub spec fn Walk.has_passed(self, tile: Tile) -> Bool {

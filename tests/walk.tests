@@ -1,13 +1,9 @@
 import io
 import quadkey { Bounds, Coverage, Pyramid, Tile, max_zoom }
 import system { FakeDisk }
-import ./helpers { Pick }
+import ./helpers { Pick, key_of }
 
 fn keys(tiles: [Tile]) -> List<Text> { tiles.map(tile => tile.quadkey()) }
-
-fn key_of(bounds: Bounds) -> Text {
-  (Tile.enclosing(bounds) else panic("the test was given bounds that aren't a tile's")).quadkey()
-}
 
 // A region that's made of whole tiles, which are named by their quadkeys.
 fn coverage_by_keys(region: [Text], key: Str) -> Coverage {
