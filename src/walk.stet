@@ -50,26 +50,31 @@ pub fn Pyramid.tiles<E>(self, test: readonly fn(Bounds) -> Coverage fails E) -> 
 }
 
 // A walk that's in progress. It needs no stack, since a tile's path says which tile comes after it.
-// A `where` holds whatever test it's given, and a claim would only cover those in the program.
 pub type Walk {
+  cursor: Cursor,
+  // The latest tile that the test called full.
+  last_full: Tile?,
+}
+
+// Where a walk is. Its claim holds whatever the test does, so long as none of its methods is given
+// the test or has a `proved require` for a walk to meet.
+type Cursor {
   pyramid: Pyramid,
   // The next tile to look at, or none at the end.
   position: Tile?,
-  // The latest tile that the test called full.
-  last_full: Tile?,
-} where position is not some(tile) or (pyramid.root.contains(tile) and tile.zoom <= pyramid.deepest)
+}
+  claim if @position is some(tile) {
+    @pyramid.root.contains(tile) and tile.zoom <= @pyramid.deepest
+  }
 
 pub fn Pyramid.walk(self) -> Walk {
-  claim result.pyramid == self and result.last_full is none
+  claim result.cursor.pyramid == self and result.last_full is none
   claim every tile: Tile {
     if @has(tile) { not result.has_passed(tile) }
   }
 
-  Walk {
-    pyramid: self,
-    position: if @root.zoom <= @deepest { @root } else { none },
-    last_full: none,
-  }
+  position = if @root.zoom <= @deepest { some(@root) } else { none }
+  Walk { cursor: Cursor { pyramid: self, position }, last_full: none }
 }
 
 // Returns the next tile that's accepted, and whether it's partial or full. Pass the same test each
@@ -78,7 +83,7 @@ pub fn Pyramid.walk(self) -> Walk {
 pub fn Walk.next<E>(edit self, test: readonly fn(Bounds) -> Coverage fails E) -> (Tile, Coverage)?
     fails E {
   spec before = old self
-  claim @pyramid == before.pyramid
+  claim @cursor.pyramid == before.cursor.pyramid
   claim if before.agrees_with(test) { @agrees_with(test) }
 
   // It only moves forward, and the tile that it returns is one that this call passed.
@@ -88,11 +93,11 @@ pub fn Walk.next<E>(edit self, test: readonly fn(Bounds) -> Coverage fails E) ->
 
   // It only gives no tile at the end, or at a tile where the test fails.
   claim if fails or result is none {
-    if @position is some(tile) { fails and answer(test, tile) is none } else { succeeds }
+    if @cursor.position is some(tile) { fails and answer(test, tile) is none } else { succeeds }
   }
 
   claim if succeeds and result is some((tile, _)) {
-    @pyramid.has(tile)
+    @cursor.pyramid.has(tile)
       and not before.has_passed(tile)
       and @has_passed(tile)
       and @distance_left() < before.distance_left()
@@ -106,7 +111,7 @@ pub fn Walk.next<E>(edit self, test: readonly fn(Bounds) -> Coverage fails E) ->
 
   claim if is_sound {
     every tile: Tile {
-      if @pyramid.has(tile)
+      if @cursor.pyramid.has(tile)
           and accepts(test, tile)
           and @has_passed(tile)
           and not before.has_passed(tile) {
@@ -118,16 +123,16 @@ pub fn Walk.next<E>(edit self, test: readonly fn(Bounds) -> Coverage fails E) ->
   // The test isn't asked about anything below a tile that it calls empty or full.
   claim if before.came_down_by(test) { @came_down_by(test) }
   claim before ask(tile, _) {
-    if (old self).came_down_by(test) { needs_asking(test, (old self).pyramid.root, tile) }
+    if (old self).came_down_by(test) { needs_asking(test, (old self).cursor.pyramid.root, tile) }
   } except [test]
 
-  while @position is some(tile) {
+  while @cursor.position is some(tile) {
     invariant if before.came_down_by(test) { @came_down_by(test) }
     invariant if before.agrees_with(test) { @agrees_with(test) }
 
     invariant if is_sound {
       every other: Tile {
-        if @pyramid.has(other) and accepts(test, other) and @has_passed(other) {
+        if @cursor.pyramid.has(other) and accepts(test, other) and @has_passed(other) {
           before.has_passed(other)
         }
       }
@@ -144,8 +149,8 @@ pub fn Walk.next<E>(edit self, test: readonly fn(Bounds) -> Coverage fails E) ->
       answer_holds_below(test, tile)
     }
 
-    @move_on(tile, coverage != :empty)
-    if coverage != :empty and tile.zoom >= @pyramid.shallowest { return (tile, coverage) }
+    @cursor.move_on(coverage != :empty)
+    if coverage != :empty and tile.zoom >= @cursor.pyramid.shallowest { return (tile, coverage) }
   }
 
   none
@@ -156,7 +161,7 @@ fn Walk.coverage_of<E>(
   tile: Tile,
   test: readonly fn(Bounds) -> Coverage fails E,
 ) -> Coverage fails E {
-  claim @pyramid == old @pyramid and @position == old @position
+  claim @cursor == old @cursor
   claim if (old self).agrees_with(test) { @agrees_with(test) }
   claim if fails {
     answer(test, tile) is none
@@ -164,8 +169,7 @@ fn Walk.coverage_of<E>(
     answer(test, tile) == result
   }
 
-  proved require @position == tile
-  claim if (old self).came_down_by(test) {
+  claim if (old self).came_down_by(test) and @cursor.position == tile {
     @came_down_by(test)
       and if succeeds and result != :empty { @goes_below(test, tile) } else { true }
   }
@@ -187,27 +191,31 @@ fn ask<E>(tile: Tile, test: readonly fn(Bounds) -> Coverage fails E) -> Coverage
 }
 
 // Passes the tile that the walk is at. If that isn't accepted, it passes all that's below it too.
-fn Walk.move_on(edit self, tile: Tile, is_accepted: Bool) {
-  proved require @position == tile
-  claim @pyramid == old @pyramid and @last_full == old @last_full
-  claim @distance_left() < (old self).distance_left()
-  claim @has_passed(tile)
+fn Cursor.move_on(edit self, is_accepted: Bool) {
+  claim @pyramid == old @pyramid
   claim every other: Tile {
     if (old self).has_passed(other) { @has_passed(other) }
   }
 
-  claim every other: Tile {
-    if @pyramid.has(other) and @has_passed(other) and not (old self).has_passed(other) {
-      other == tile or (not is_accepted and tile.contains(other))
+  claim if old @position is some(tile) {
+    @has_passed(tile) and @distance_left() < (old self).distance_left()
+  }
+
+  claim if old @position is some(tile) {
+    every other: Tile {
+      if @pyramid.has(other) and @has_passed(other) and not (old self).has_passed(other) {
+        other == tile or (not is_accepted and tile.contains(other))
+      }
     }
   }
 
-  claim if @position is some(next) {
+  claim if old @position is some(tile) and @position is some(next) {
     every above: Tile {
       if above.is_above(next) { above.is_above(tile) or (is_accepted and above == tile) }
     }
   }
 
+  tile = @position else return
   if is_accepted and tile.zoom < @pyramid.deepest {
     proof first_child_is_next(tile, @pyramid.root)
     proof what_is_above_a_child(tile)
@@ -315,7 +323,9 @@ spec fn Tile.is_above(self, other: Tile) -> Bool { @contains(other) and @zoom < 
 // The test let the walk come down to where it is. That's so if it has had no other test.
 pub spec fn Walk.came_down_by<E>(self, test: readonly fn(Bounds) -> Coverage fails E) -> Bool {
   every above: Tile {
-    if @position is some(tile) and @pyramid.root.contains(above) and above.is_above(tile) {
+    if @cursor.position is some(tile)
+        and @cursor.pyramid.root.contains(above)
+        and above.is_above(tile) {
       @goes_below(test, above)
     }
   }
@@ -329,7 +339,9 @@ spec fn Walk.goes_below<E>(
   answer(test, tile) == :partial or (@last_full is some(full) and full.contains(tile))
 }
 
-pub spec fn Walk.has_passed(self, tile: Tile) -> Bool {
+pub spec fn Walk.has_passed(self, tile: Tile) -> Bool { @cursor.has_passed(tile) }
+
+spec fn Cursor.has_passed(self, tile: Tile) -> Bool {
   if @position is some(position) { tile < position } else { true }
 }
 
@@ -339,7 +351,9 @@ pub spec fn Walk.agrees_with<E>(self, test: readonly fn(Bounds) -> Coverage fail
 }
 
 // A number that each move makes smaller, which shows that a walk ends.
-pub spec fn Walk.distance_left(self) -> Int {
+pub spec fn Walk.distance_left(self) -> Int { @cursor.distance_left() }
+
+spec fn Cursor.distance_left(self) -> Int {
   claim result >= 0
 
   tile = @position else return 0
