@@ -252,12 +252,13 @@ fn Tile.after_subtree(self, root: Tile) -> Tile? {
   largest_tile_at(@end())
 }
 
-// The path that comes just after the last one in this tile.
+// The path that comes just after the last one in this tile. That's `path + span(zoom)`, written so
+// that its limit follows from Tile's `where` alone, which an importer's `must not panic` can see.
 fn Tile.end(self) -> u64 {
   claim @path < result <= span(0) by bits
   claim result & (span(@zoom) - 1) == 0 by bits
 
-  @path + span(@zoom)
+  (@path | (span(@zoom) - 1)) + 1
 }
 
 // Of the tiles that start at this path, the one with the shortest quadkey.
