@@ -115,6 +115,7 @@ fn grid_line(zoom: Zoom, index: Int) -> GridLine {
 // Nothing here rounds, since the result needs at most 36 bits.
 fn longitude_of(line: GridLine) -> F64 {
   claim -180.0 <= result <= 180.0
+  claim (result - (F64(line) * 360.0 / F64(1 << max_zoom) - 180.0)).abs() <= 1e-12
 
   F64(line - middle_line) / F64(middle_line) * 180.0
 }

@@ -34,6 +34,10 @@ pub fn Tile.from_quadkey(key: Str) -> Tile fails BadQuadkey {
     result.zoom == key.size and every at in 0..key.size { key[at] == '0' + result.digit(at) }
   }
 
+  claim if fails :bad_digit(at) {
+    at < key.size and key[at] is not '0'..='3' and every i in 0..at { key[i] is '0'..='3' }
+  }
+
   if key.size > max_zoom { fail :too_long(key.size) }
   var tile = Tile.world()
   for at, byte in key.bytes {

@@ -11,6 +11,8 @@ test "the equator and the prime meridian are exactly 0" {
   expect "{Tile(1, 0, 0).bounds()}" == "-180,0,0,{Tile.world().bounds().north}"
 }
 
+expect "{Bounds(1.0, 2.0, 3.5, 4.0)}" == "1,2,3.5,4"
+
 // The example in the documentation of Python's mercantile.
 test "a tile's bounds agree with another library's" {
   bounds = Tile(10, 486, 332).bounds()
@@ -42,6 +44,8 @@ test "bounds match the textbook formulas" (pick: Pick) {
 test "a box that can't be a region is refused" {
   expect Bounds(-181.0, 0.0, 1.0, 1.0) fails :out_of_range
   expect Bounds(0.0, 0.0, 1.0, 90.5) fails :out_of_range
+  expect Bounds(0.0, 90.5, 1.0, 1.0) fails :out_of_range
+  expect Bounds(181.0, 0.0, 1.0, 1.0) fails :out_of_range
   expect Bounds(0.0, F64.nan(), 1.0, 1.0) fails :out_of_range
   expect Bounds(177.0, -20.0, -178.0, -15.0) fails :east_before_west
   expect Bounds(5.0, 0.0, 5.0, 1.0) fails :no_area

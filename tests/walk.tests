@@ -1,6 +1,8 @@
 import io
 import quadkey { Bounds, Coverage, Pyramid, Tile, max_zoom }
+import sim
 import system { FakeDisk }
+import tasks
 import ./helpers { Pick, key_of }
 
 fn keys(tiles: [Tile]) -> List<Text> { tiles.map(tile => tile.quadkey()) }
@@ -20,6 +22,12 @@ test "the smallest walks" {
   expect Pyramid { deepest: max_zoom }.tiles(_ => :empty).is_empty()
   expect Pyramid { deepest: 0 }.tiles(_ => :partial) == [Tile.world()]
   expect Pyramid { deepest: 1, root: Tile(2, 0, 0) }.tiles(_ => :full).is_empty()
+}
+
+test "a pyramid with impossible zooms is the caller's bug, and panics" {
+  sim.allow_panics(1)
+  (shallowest, deepest) = each((3, 2), (-1, 2), (0, 32))
+  expect tasks.isolated(() => Pyramid { shallowest, deepest }) fails tasks.StopReport { .. }
 }
 
 test "a walk reaches the last tile of the deepest zoom, and then stays finished" {
