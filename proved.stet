@@ -116,7 +116,6 @@ pub proof fn tile_is_inside_its_parent(tile: Tile) {
   claim if tile.parent() is some(parent) { parent.bounds().contains(tile.bounds()) }
 
   if tile.parent() is some(parent) and parent.children() is some(children) {
-    tile_is_a_child_of_its_parent(tile)
     children_cover_their_parent(parent)
     every_tile_has_area(children[0])
     every_tile_has_area(children[3])

@@ -78,10 +78,9 @@ proof fn what_is_above_the_next(tile: Tile) {
   claim every above: Tile {
     if above.is_above(largest_tile_at(tile.end())) { above.is_above(tile) }
   } by {
-    next = largest_tile_at(tile.end())
-    prove next.zoom <= tile.zoom
-    prove above.path != next.path
     contains_by_paths(above)
+
+    // No larger tile starts where the next one does, so this one starts earlier.
     prove above.path < tile.end() < above.end()
     contains_by_paths(tile)
   }

@@ -29,6 +29,7 @@ pub fn Pyramid.tiles<E>(self, test: readonly fn(Bounds) -> Coverage fails E) -> 
     every tile: Tile { result.has(tile) == (@has(tile) and accepts(test, tile)) }
   }
 
+  // The test isn't asked about anything below a tile that it calls empty or full.
   claim before ask(tile, _) { needs_asking(test, @root, tile) } except [test]
 
   var walk = @walk(), tiles = List<Tile>()
@@ -217,6 +218,7 @@ fn Cursor.move_on(edit self, is_accepted: Bool) {
 
   tile = @position else return
   if is_accepted and tile.zoom < @pyramid.deepest {
+    // The first child comes straight after the tile, which is its one new ancestor.
     proof first_child_is_next(tile, @pyramid.root)
     proof what_is_above_a_child(tile)
     @position = tile.child(0)
