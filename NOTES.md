@@ -15,6 +15,7 @@
 5. If the test never contradicts its answer for a parent, a walk gives exactly the tiles that the test accepts.
 6. A walk gives its tiles in quadkey order, and none twice.
 7. The test is never asked about a tile below one that it called empty or full, and it can't change what it reads.
+8. A box's own test never contradicts itself. It calls a tile full exactly when the box has all of it, and empty exactly when they share no area, with no tolerance at the edges.
 
 ## Other rules
 - A walk never asks about the tiles above its `root`, and doesn't list them.
