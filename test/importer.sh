@@ -39,3 +39,13 @@ stet needs main.stet --fix
 stet prove main.stet
 printf full > answer
 test "$(stet run main.stet)" = 21
+
+# A program that must terminate can walk.
+cat > main.stet <<'END'
+must terminate
+
+import local/quadkey { Pyramid }
+
+fn main() { Console.print("{Pyramid { deepest: 2 }.tiles(_ => :full).size}") }
+END
+stet prove main.stet
