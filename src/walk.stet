@@ -229,9 +229,10 @@ fn Cursor.move_on(edit self, is_accepted: Bool) {
 
 // Returns the first tile in `root` that comes after this one and all that's below it. The addition
 // carries past any 3s at the end of the quadkey, and the zeros that they leave are dropped.
+//
+// With a `proved require` here, an importer's `must terminate` couldn't show that a walk ends.
 fn Tile.after_subtree(self, root: Tile) -> Tile? {
-  proved require root.contains(self)
-  claim if result is some(next) {
+  claim if root.contains(self) and result is some(next) {
     root.contains(next) and next.zoom <= @zoom and next.path > @path
   }
 
