@@ -1,4 +1,7 @@
-// The laws that relate several of the package's calls. Nothing imports this file.
+// The laws that relate several of the package's calls. Nothing imports this file, so quadkey.stet's
+// `must` lines don't cover it.
+
+must be proved
 
 import ./quadkey { Bounds, Coverage, Pyramid, Tile, accepts, answer, is_consistent, max_zoom }
 
