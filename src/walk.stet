@@ -31,6 +31,8 @@ pub fn Pyramid.tiles<E>(self, test: readonly fn(Bounds) -> Coverage fails E) -> 
 
   // The test isn't asked about anything below a tile that it calls empty or full.
   claim before ask(tile, _) { needs_asking(test, @root, tile) } except [test]
+  claim before ask(tile, _) { tile.zoom <= @deepest } except [test]
+  claim never uses Tile.bounds except [ask, test]
 
   var walk = @walk(), tiles = List<Tile>()
   while walk.next(test) is some((tile, _)) {
@@ -127,6 +129,9 @@ pub fn Walk.next<E>(edit self, test: readonly fn(Bounds) -> Coverage fails E) ->
     if (old self).came_down_by(test) { needs_asking(test, (old self).cursor.pyramid.root, tile) }
   } except [test]
 
+  claim before ask(tile, _) { tile.zoom <= (old self).cursor.pyramid.deepest } except [test]
+  claim never uses Tile.bounds except [ask, test]
+
   while @cursor.position is some(tile) {
     invariant if before.came_down_by(test) { @came_down_by(test) }
     invariant if before.agrees_with(test) { @agrees_with(test) }
@@ -186,7 +191,8 @@ fn Walk.coverage_of<E>(
   coverage
 }
 
-// Every call of the test has to go through here, since a claim can only name a function's calls.
+// Every call of the test has to go through here, since a claim can only name a function's calls. So
+// `tiles` and `next` claim that nothing else in them works out a tile's bounds.
 fn ask<E>(tile: Tile, test: readonly fn(Bounds) -> Coverage fails E) -> Coverage fails E {
   test(tile.bounds())
 }
