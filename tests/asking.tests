@@ -30,6 +30,14 @@ fn walk_all(pyramid: Pyramid, answers: Map<Text, Coverage>) -> Outcome {
   }
 }
 
+fn asked_by_tiles(pyramid: Pyramid, answers: Map<Text, Coverage>) -> List<Text> {
+  with Outlines = StoredAnswers { answers } {
+    earlier = Outlines.coverage.calls.size  // The list has all the calls since the test began.
+    _ = pyramid.tiles(stored_coverage)
+    Outlines.coverage.calls[earlier..].map(call => call.args.key)
+  }
+}
+
 // SPEC.md's walk, as a plain recursion on quadkeys.
 fn Outcome.visit(
   edit self,
@@ -81,4 +89,5 @@ test "a walk asks and lists what a plain recursion does, even if the test contra
   var expected = Outcome {}
   expected.visit(pyramid, answers, key, false)
   expect walk_all(pyramid, answers) == expected
+  expect asked_by_tiles(pyramid, answers) == expected.asked
 }
