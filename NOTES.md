@@ -6,6 +6,7 @@
 - **Does "down to some zoom" include the zooms above it?** It's taken to, and a caller can leave out the shallow ones.
 - **What's the zoom limit?** SPEC.md gives none. It's 31, the deepest whose columns and rows fit in the signed 32-bit numbers that tile stores use.
 - **Which projection?** Web Mercator, with row 0 in the north, as quadkeys have in Bing Maps.
+- **Should a latitude just past the map's edge be moved onto it?** It isn't. The edge is 85.0511287798066, so the rounded 85.05112878 and 85.051129 that map software often uses are off the map: `at_point` refuses them, and `enclosing` gives none. A walk of such a box is unaffected. Moving them would accept those numbers, but would give a tile that the point isn't in.
 
 ## Rules that must always hold
 1. A tile's quadkey leads back to the same tile, and has as many digits as its zoom.

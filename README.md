@@ -63,18 +63,18 @@ These hold for every tile at every zoom. The laws that relate several calls are 
 - `at_point` accepts exactly the points on the map, and the point is never beyond a side of the tile that it gives.
 - `enclosing` gives a tile that contains the box, and none of whose children does.
 - For boxes that have some area, as all do that `Bounds(…)` accepts: `contains` is true exactly when every point of the other box is in this one, and `overlaps` exactly when they share some area. `box.coverage` is full exactly in the first case, and empty exactly when they share none.
-- The package's own code never panics or loops forever, short of running out of memory.
+- The package's own code never panics or loops forever, short of running out of memory. So your program can say `must not panic` and `must terminate`. For the second, begin a loop over `next` with `decreases walk.distance_left()`.
 
 ### About walks
 - `tiles` lists only the pyramid's tiles, in the order of their quadkeys, and none twice.
 - If an empty tile's children are always empty, and a full tile's always full, `tiles` lists exactly the tiles that your test would accept if it were asked about each alone. If you pass that test to each call of `next`, each likewise gives an accepted tile with the test's answer for it, and skips no other.
-- Your test is only asked about the root, and tiles that it reaches by answering partial all the way down. So it's never asked below an empty or full tile, even if it contradicts itself.
+- Your test is only asked about the root, and tiles that it reaches by answering partial all the way down. So it's never asked below an empty or full tile, even if it contradicts itself. Nor is it asked about a tile that's deeper than `deepest`.
 - A walk only fails if your test does, and `next` then stays at that tile.
 
 These are for every test that works out its answer from the bounds and the values that it captures, and uses no port. They stop in three places:
 - A test that reads files, logs or uses any other port is only tested. It has to give the same answers throughout the walk.
 - They're proved for tests that can't fail, and for tests that fail with one sample type. The walk never looks inside a failure. To have them proved for your own type, put a claim on your function that calls the walk.
-- The proof of what's asked is about the one function that calls your test. That nothing goes round it is only tested.
+- The proof of what's asked is about the one function that calls your test. The compiler checks that nothing else in a walk calls `tile.bounds()`. That the function passes on just that tile's bounds, once, is only tested.
 
 `stet prove` says that some claims are "only for the closures and arguments that this program passes". That's about the demo and the scripts, which each have them proved again for their own tests. `stet prove proved.stet` proves them for every test, and has no such line.
 
@@ -87,10 +87,10 @@ The prover can't follow rounding through sinh and atan. So these suppose that ea
 ## What's only tested
 - That a tile's degrees are Web Mercator's. They're compared with the textbook formulas.
 - That `enclosing` leads from a tile's bounds back to that tile.
-- That your test is asked about no tile twice, and none that's deeper than `deepest`. tests/asking.tests compares its questions with a plain recursion's, at any zoom.
+- That your test is asked about no tile twice, unless it failed there. tests/asking.tests compares its questions with a plain recursion's, at any zoom.
 - That a test which edits what it captures, writes a file or changes a port doesn't compile. test/misuse.sh tries each.
 - What the refusals say.
-- The example above, which test/importer.sh runs from another project.
+- The example above, and those two `must` lines, which test/importer.sh tries from another project.
 - Large walks. test/large_walk.stet counts 228 million tiles, at a few nanoseconds each in an optimized build.
 
 ## What's checked at run time
