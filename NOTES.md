@@ -1,12 +1,7 @@
 # Notes
 
 ## Open questions
-- **What are "the roots"?** A walk starts at the one tile of zoom 0, whose quadkey is empty. A caller who wants other roots, such as the four tiles of zoom 1, passes each as a walk's `root`.
-- **Is a partly covered tile "inside" the region?** It's taken to be, since a cache without it would have holes along the region's edge. So the test accepts a tile by answering partial or full.
-- **Does "down to some zoom" include the zooms above it?** It's taken to, and a caller can leave out the shallow ones.
-- **What's the zoom limit?** SPEC.md gives none. It's 31, the deepest whose columns and rows fit in the signed 32-bit numbers that tile stores use.
-- **Which projection?** Web Mercator, with row 0 in the north, as quadkeys have in Bing Maps.
-- **Should a latitude just past the map's edge be moved onto it?** It isn't. The edge is 85.0511287798066, so the rounded 85.05112878 and 85.051129 that map software often uses are off the map: `at_point` refuses them, and `enclosing` gives none. A walk of such a box is unaffected. Moving them would accept those numbers, but would give a tile that the point isn't in.
+There are none.
 
 ## Rules that must always hold
 1. A tile's quadkey leads back to the same tile, and has as many digits as its zoom.
@@ -17,9 +12,20 @@
 6. A walk gives its tiles in quadkey order, and none twice.
 7. The test is never asked about a tile below one that it called empty or full, and it can't change what it reads.
 8. A box's own test never contradicts itself. It calls a tile full exactly when the box has all of it, and empty exactly when they share no area, with no tolerance at the edges.
+9. A region's test never contradicts its answer for a parent.
+10. No tile that shares area with a region is left out, however thin the sliver, and no tile is full unless the region has all of it. That's decided exactly for the numbers given, even past longitude 180.
+11. A region that's one rectangle within ±180 answers just as that box does.
+12. A region never changes. Bad input for one is refused, with what's wrong and where, and never panics.
 
 ## Other rules
 - A walk never asks about the tiles above its `root`, and doesn't list them.
 - A pyramid whose `root` is deeper than its `deepest` has no tiles.
 - Making a pyramid whose `shallowest` is more than its `deepest`, or passing a `Zoom` outside 0 to 31, is the caller's bug, and panics. `Zoom.of(n)` tests a number from outside.
 - A quadkey is read exactly as it's given, so one with spaces around it is refused.
+- A latitude just past the map's edge isn't moved onto it. The edge is 85.0511287798066, so `at_point` refuses the rounded 85.05112878 and 85.051129, and `enclosing` gives none. A walk of such a box or region is unaffected.
+- A ring whose points are all on one line is accepted, if three of them differ. It has no area, but the tiles that it passes through are partial.
+- A region's four sides have longitudes from -180 to 180, as a box's do. If they cross longitude 180 and just one of the two boxes has no width, the region is the other.
+- One bad polygon refuses a whole region, and so does one point or line in its GeoJSON. An empty MultiPolygon or collection adds nothing, but a Polygon with no rings is refused.
+- In GeoJSON, a Feature has to have a `geometry`, a FeatureCollection holds only Features, and a GeometryCollection only geometries, which may be collections too.
+- A GeoJSON member that's read, such as `coordinates`, is refused if its object has it twice, since either choice could lose tiles. Members that are ignored may repeat.
+- GeoJSON has the limits of Stet's JSON reader: the text is under 1 GiB, and what's read is nested at most 100 levels deep.
