@@ -9,6 +9,7 @@ must be proved
 must not panic
 must terminate
 
+import big { Integer }
 import math { pi }
 
 part src/tile
@@ -17,5 +18,7 @@ part src/keys
 part src/bounds
 part src/locate
 part src/walk
+part src/edge
+part src/region
 part proofs/order
 part proofs/walking

@@ -1,4 +1,5 @@
-import quadkey { Bounds, Tile, max_latitude }
+import quadkey { Bounds, Region, Tile, max_latitude }
+import ./helpers { rectangle }
 
 fn refusal<E: Shown>(call: fn() fails E) -> Text {
   call() catch e { return "{e}" }
@@ -19,4 +20,17 @@ test "a refusal names what was wrong" {
   expect refusal(() => _ = Bounds(0.0, 0.0, 1.0, 91.0)).contains("a latitude isn't from -90 to 90")
   expect refusal(() => _ = Bounds(0.0, 1.0, 1.0, 1.0)).starts_with("the bounds have no area")
   expect refusal(() => _ = Bounds(170.0, 0.0, -170.0, 1.0)).contains("crosses longitude 180")
+}
+
+test "a region's refusal says what's wrong and where" {
+  square = rectangle(0.0, 0.0, 1.0, 1.0)
+  expect refusal(() => _ = Region.from_polygons([[square], [rectangle(0.0, 0.0, 1.0, 91.0)]]))
+    == "polygons[1][0][2]: latitude 91 isn't from -90 to 90"
+  expect refusal(() => _ = Region.from_polygons([[square, rectangle(0.0, 0.0, 360.5, 1.0)]]))
+    == "polygons[0][1][1]: longitude 360.5 isn't from -360 to 360"
+  expect refusal(() => _ = Region.from_polygons([[square, square, []], [square]]))
+    == "polygons[0][2]: the ring has fewer than three different points"
+  expect refusal(() => _ = Region.from_polygons([[square], []]))
+    == "polygons[1]: the polygon has no rings"
+  expect refusal(() => _ = Region.from_polygons([])) == "the region has no polygons"
 }

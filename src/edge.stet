@@ -1,0 +1,71 @@
+// Where one straight edge of an outline lies, compared with some bounds. Nothing here is rounded.
+
+part of quadkey
+
+// A longitude and a latitude.
+pub type Point = (F64, F64)
+
+// An edge runs from its southern end to its northern one, whichever way its ring goes.
+type Edge { low: Point, high: Point }
+
+fn Edge.new(a: Point, b: Point) -> Edge {
+  if a.1 <= b.1 { Edge { low: a, high: b } } else { Edge { low: b, high: a } }
+}
+
+// The smallest box around the edge, which may have no area.
+fn Edge.box(self) -> Bounds {
+  Bounds { west: min(@low.0, @high.0), south: @low.1, east: max(@low.0, @high.0), north: @high.1 }
+}
+
+// An edge may pass through the inside of some bounds. If it doesn't, it may cross their ray, which
+// runs east from inside them. The ray is north of their south side by less than any two numbers
+// differ, so it never meets a ring's point, or runs along an edge.
+type Meeting = passes_through | crosses_ray | misses
+
+fn Edge.meeting(self, bounds: Bounds) -> Meeting {
+  box = @box()
+  if not box.overlaps(bounds) {
+    return if crosses_ray(box, @low.1, @high.1, bounds) { :crosses_ray } else { :misses }
+  }
+
+  // These are the corners that are farthest to the left and to the right of the edge's line.
+  leans_east = @low.0 < @high.0
+  left = (bounds.west, if leans_east { bounds.north } else { bounds.south })
+  right = (bounds.east, if leans_east { bounds.south } else { bounds.north })
+  if @side_of(left) <= 0 { return :misses }
+  if @side_of(right) < 0 { return :passes_through }
+  if straddles_ray(@low.1, @high.1, bounds) { :crosses_ray } else { :misses }
+}
+
+// Whether a path from one latitude to another crosses the ray an odd number of times. The path has
+// to stay in a box that doesn't overlap the bounds.
+fn crosses_ray(box: Bounds, from: F64, to: F64, bounds: Bounds) -> Bool {
+  bounds.east <= box.west and straddles_ray(from, to, bounds)
+}
+
+fn straddles_ray(from: F64, to: F64, bounds: Bounds) -> Bool {
+  (from > bounds.south) != (to > bounds.south)
+}
+
+// Returns 1 if the point is to the left of the edge's line, -1 if it's to the right, and 0 if it's
+// on it.
+fn Edge.side_of(self, point: Point) -> Int {
+  width = exact(@high.0).sub(exact(@low.0))
+  height = exact(@high.1).sub(exact(@low.1))
+  across = exact(point.0).sub(exact(@low.0))
+  up = exact(point.1).sub(exact(@low.1))
+  width.mul(up).compare(height.mul(across))
+}
+
+// Every finite float is a whole multiple of the smallest one, 2^-1074. This returns that multiple.
+fn exact(number: F64) -> Integer {
+  exponent = Int((number.bits() >> 52) & 0x7ff)
+  fraction = Int(number.bits() & ((1 << 52) - 1))
+  magnitude = if exponent == 0 {
+    Integer.from_int(fraction)
+  } else {
+    Integer.from_int((1 << 52) + fraction).shl(exponent - 1)
+  }
+
+  if number < 0.0 { magnitude.neg() } else { magnitude }
+}

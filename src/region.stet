@@ -1,0 +1,129 @@
+// A region that's made of polygons, and its coverage test.
+
+part of quadkey
+
+pub type Region { polygons: List<Polygon> }
+
+type Polygon { rings: List<Ring> }
+
+type Ring { edges: List<Edge> }
+
+// `path` leads to what's wrong, counting from 0. So "polygons[1][0][2]" is the third point of the
+// first ring of the second polygon. It's empty if the fault is with the whole region.
+pub data BadRegion { path: Text, problem: RegionProblem }
+
+pub type RegionProblem =
+  | ring_longitude(F64)
+  | latitude(F64)
+  | too_few_points
+  | no_rings
+  | no_polygons
+
+BadRegion is Shown {
+  fn text(self) -> Text {
+    reason = match @problem {
+      :ring_longitude(degrees) => "longitude {degrees} isn't from -360 to 360"
+      :latitude(degrees) => "latitude {degrees} isn't from -90 to 90"
+      :too_few_points => "the ring has fewer than three different points"
+      :no_rings => "the polygon has no rings"
+      :no_polygons => "the region has no polygons"
+    }
+
+    if @path.is_empty() { reason } else { "{@path}: {reason}" }
+  }
+}
+
+// A polygon is a list of rings, and a ring is a list of points. A ring may run either way round,
+// and needn't repeat its first point.
+pub fn Region.from_polygons(polygons: [List<List<Point>>]) -> Region fails BadRegion {
+  for at, rings in polygons {
+    check_polygon(rings) catch e { fail BadRegion { ..e, path: "polygons[{at}]{e.path}" } }
+  }
+
+  if polygons.is_empty() { fail BadRegion { path: "", problem: :no_polygons } }
+  Region { polygons: polygons.map(rings => Polygon(rings)) }
+}
+
+// A refusal's path starts at the polygon, so the caller has to put the polygon's own before it.
+fn check_polygon(rings: [List<Point>]) fails BadRegion {
+  if rings.is_empty() { fail BadRegion { path: "", problem: :no_rings } }
+  for ring, points in rings {
+    for at, point in points {
+      if problem_with(point) is some(problem) { fail BadRegion { path: "[{ring}][{at}]", problem } }
+    }
+
+    if not has_three_different(points) {
+      fail BadRegion { path: "[{ring}]", problem: :too_few_points }
+    }
+  }
+}
+
+fn problem_with(point: Point) -> RegionProblem? {
+  if not (-360.0 <= point.0 <= 360.0) { return :ring_longitude(point.0) }
+  if not (-90.0 <= point.1 <= 90.0) { return :latitude(point.1) }
+  none
+}
+
+fn has_three_different(points: [Point]) -> Bool {
+  first = points.first() else return false
+  second = points.first_where(point => point != first) else return false
+  points.any(point => point != first and point != second)
+}
+
+fn Polygon.new(rings: [List<Point>]) -> Polygon {
+  Polygon { rings: rings.map(points => Ring(points)) }
+}
+
+fn Ring.new(points: [Point]) -> Ring {
+  var edges = List<Edge>()
+  for at, point in points {
+    next = points[(at + 1) % points.size]
+    if next != point { edges.push(Edge(point, next)) }
+  }
+
+  Ring { edges }
+}
+
+// The region's coverage test, as in `pyramid.tiles(bounds => region.coverage(bounds))`. Bounds that
+// its polygons only cover together are partial.
+pub fn Region.coverage(self, bounds: Bounds) -> Coverage {
+  var coverage = Coverage.empty
+  for polygon in @polygons {
+    match polygon.coverage(bounds) {
+      :full => return :full
+      :partial => coverage = :partial
+      :empty => {}
+    }
+  }
+
+  coverage
+}
+
+// A point is in a polygon if it's in an odd number of its rings.
+fn Polygon.coverage(self, bounds: Bounds) -> Coverage {
+  var is_inside = false
+  for ring in @rings {
+    match ring.coverage(bounds) {
+      :partial => return :partial
+      :full => is_inside = not is_inside
+      :empty => {}
+    }
+  }
+
+  if is_inside { :full } else { :empty }
+}
+
+// If no edge passes through the bounds, they're all inside the ring or all outside it, and so one
+// ray decides.
+fn Ring.coverage(self, bounds: Bounds) -> Coverage {
+  var is_inside = false
+  for edge in @edges {
+    match edge.meeting(bounds) {
+      :passes_through => return :partial
+      :crosses_ray => is_inside = not is_inside
+      :misses => {}
+    }
+  }
+
+  if is_inside { :full } else { :empty }
+}
