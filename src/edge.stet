@@ -1,20 +1,28 @@
-// Where one straight edge of an outline lies, compared with some bounds. Nothing here is rounded.
+// Where one straight edge of an outline lies, compared with some bounds. It's decided exactly.
 
 part of quadkey
 
 // A longitude and a latitude.
 pub type Point = (F64, F64)
 
-// An edge runs from its southern end to its northern one, whichever way its ring goes.
-type Edge { low: Point, high: Point }
+// An edge runs from its southern end to its northern one, whichever way its ring goes. It lies
+// `shift` degrees east of those points, which is 360 or -360 if it has come round the world. Adding
+// that to them could round, and so tilt the edge.
+type Edge { low: Point, high: Point, shift: F64 }
 
-fn Edge.new(a: Point, b: Point) -> Edge {
-  if a.1 <= b.1 { Edge { low: a, high: b } } else { Edge { low: b, high: a } }
+fn Edge.new(a: Point, b: Point, shift: F64) -> Edge {
+  if a.1 <= b.1 { Edge { low: a, high: b, shift } } else { Edge { low: b, high: a, shift } }
 }
 
-// The smallest box around the edge, which may have no area.
+// The smallest box around the edge, which may have no area. A shift only rounds a longitude that
+// ends up beyond ±180, and it's still beyond, so the box compares exactly with any bounds.
 fn Edge.box(self) -> Bounds {
-  Bounds { west: min(@low.0, @high.0), south: @low.1, east: max(@low.0, @high.0), north: @high.1 }
+  Bounds {
+    west: min(@low.0, @high.0) + @shift,
+    south: @low.1,
+    east: max(@low.0, @high.0) + @shift,
+    north: @high.1,
+  }
 }
 
 // An edge may pass through the inside of some bounds. If it doesn't, it may cross their ray, which
@@ -52,7 +60,7 @@ fn straddles_ray(from: F64, to: F64, bounds: Bounds) -> Bool {
 fn Edge.side_of(self, point: Point) -> Int {
   width = exact(@high.0).sub(exact(@low.0))
   height = exact(@high.1).sub(exact(@low.1))
-  across = exact(point.0).sub(exact(@low.0))
+  across = exact(point.0).sub(exact(@shift)).sub(exact(@low.0))
   up = exact(point.1).sub(exact(@low.1))
   width.mul(up).compare(height.mul(across))
 }

@@ -13,20 +13,24 @@ type Ring { edges: List<Edge> }
 pub data BadRegion { path: Text, problem: RegionProblem }
 
 pub type RegionProblem =
+  | longitude(F64)
   | ring_longitude(F64)
   | latitude(F64)
   | too_few_points
   | no_rings
   | no_polygons
+  | no_area
 
 BadRegion is Shown {
   fn text(self) -> Text {
     reason = match @problem {
+      :longitude(degrees) => "longitude {degrees} isn't from -180 to 180"
       :ring_longitude(degrees) => "longitude {degrees} isn't from -360 to 360"
       :latitude(degrees) => "latitude {degrees} isn't from -90 to 90"
       :too_few_points => "the ring has fewer than three different points"
       :no_rings => "the polygon has no rings"
       :no_polygons => "the region has no polygons"
+      :no_area => "the sides have no area: west and east meet, or south isn't less than north"
     }
 
     if @path.is_empty() { reason } else { "{@path}: {reason}" }
@@ -34,14 +38,35 @@ BadRegion is Shown {
 }
 
 // A polygon is a list of rings, and a ring is a list of points. A ring may run either way round,
-// and needn't repeat its first point.
+// and needn't repeat its first point. What lies past ±180 comes round on the other side, as a
+// polygon of its own.
 pub fn Region.from_polygons(polygons: [List<List<Point>>]) -> Region fails BadRegion {
   for at, rings in polygons {
     check_polygon(rings) catch e { fail BadRegion { ..e, path: "polygons[{at}]{e.path}" } }
   }
 
   if polygons.is_empty() { fail BadRegion { path: "", problem: :no_polygons } }
-  Region { polygons: polygons.map(rings => Polygon(rings)) }
+  region_of(polygons)
+}
+
+// Takes the sides as `Bounds` does. But if west is more than east, the region is the part on each
+// side of longitude 180.
+pub fn Region.from_sides(west: F64, south: F64, east: F64, north: F64) -> Region fails BadRegion {
+  if not (-180.0 <= west <= 180.0) { fail BadRegion { path: "west", problem: :longitude(west) } }
+  if not (-90.0 <= south <= 90.0) { fail BadRegion { path: "south", problem: :latitude(south) } }
+  if not (-180.0 <= east <= 180.0) { fail BadRegion { path: "east", problem: :longitude(east) } }
+  if not (-90.0 <= north <= 90.0) { fail BadRegion { path: "north", problem: :latitude(north) } }
+
+  var boxes = List<List<List<Point>>>()
+  if west < east { boxes.push([rectangle(west, south, east, north)]) }
+  if east < west < 180.0 { boxes.push([rectangle(west, south, 180.0, north)]) }
+  if -180.0 < east < west { boxes.push([rectangle(-180.0, south, east, north)]) }
+  if boxes.is_empty() or north <= south { fail BadRegion { path: "", problem: :no_area } }
+  region_of(boxes)
+}
+
+fn rectangle(west: F64, south: F64, east: F64, north: F64) -> List<Point> {
+  [(west, south), (east, south), (east, north), (west, north)]
 }
 
 // A refusal's path starts at the polygon, so the caller has to put the polygon's own before it.
@@ -70,15 +95,33 @@ fn has_three_different(points: [Point]) -> Bool {
   points.any(point => point != first and point != second)
 }
 
-fn Polygon.new(rings: [List<Point>]) -> Polygon {
-  Polygon { rings: rings.map(points => Ring(points)) }
+// A polygon that goes past ±180 has a whole copy on the other side of the world. Neither has to be
+// cut, since no bounds go that far.
+fn region_of(given: [List<List<Point>>]) -> Region {
+  var polygons = List<Polygon>()
+  for rings in given {
+    polygons.push(Polygon(rings, 0.0))
+    if rings.any(ring => ring.any(point => point.0 > 180.0)) {
+      polygons.push(Polygon(rings, -360.0))
+    }
+
+    if rings.any(ring => ring.any(point => point.0 < -180.0)) {
+      polygons.push(Polygon(rings, 360.0))
+    }
+  }
+
+  Region { polygons }
 }
 
-fn Ring.new(points: [Point]) -> Ring {
+fn Polygon.new(rings: [List<Point>], shift: F64) -> Polygon {
+  Polygon { rings: rings.map(points => Ring(points, shift)) }
+}
+
+fn Ring.new(points: [Point], shift: F64) -> Ring {
   var edges = List<Edge>()
   for at, point in points {
     next = points[(at + 1) % points.size]
-    if next != point { edges.push(Edge(point, next)) }
+    if next != point { edges.push(Edge(point, next, shift)) }
   }
 
   Ring { edges }

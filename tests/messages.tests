@@ -33,4 +33,8 @@ test "a region's refusal says what's wrong and where" {
   expect refusal(() => _ = Region.from_polygons([[square], []]))
     == "polygons[1]: the polygon has no rings"
   expect refusal(() => _ = Region.from_polygons([])) == "the region has no polygons"
+  expect refusal(() => _ = Region.from_sides(177.0, -19.0, 182.0, -16.0))
+    == "east: longitude 182 isn't from -180 to 180"
+  expect refusal(() => _ = Region.from_sides(5.0, 0.0, 5.0, 1.0))
+    .starts_with("the sides have no area")
 }

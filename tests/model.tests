@@ -58,8 +58,18 @@ fn is_north_of(edge: [Span; 2], x: Integer, y: Integer) -> Bool {
 fn span(from: F64, to: F64) -> Span { Span { from: scaled(from), to: scaled(to) } }
 
 fn model_coverage(polygons: [List<List<Point>>], bounds: Bounds) -> Coverage {
-  sides = [span(bounds.west, bounds.east), span(bounds.south, bounds.north)]
-  answers = polygons.map(rings => polygon_coverage(rings, sides))
+  var answers = List<Coverage>()
+  for turn in [0.0, 360.0, -360.0] {
+    across = Span {
+      from: scaled(bounds.west).add(scaled(turn)),
+      to: scaled(bounds.east).add(scaled(turn)),
+    }
+
+    for rings in polygons {
+      answers.push(polygon_coverage(rings, [across, span(bounds.south, bounds.north)]))
+    }
+  }
+
   if answers.has(:full) { :full } else if answers.has(:partial) { :partial } else { :empty }
 }
 
@@ -90,6 +100,10 @@ const grids = [
   Grid { origin: (0.0, 0.0), step: (44.9, 1e-320) },
   Grid { origin: (-73.9, 40.7), step: (1e-7, 1e-7) },
   Grid { origin: (151.2, -33.9), step: (3e-14, 7e-15) },
+  Grid { origin: (0.0, 0.0), step: (90.0, 22.5) },
+  Grid { origin: (180.0, 0.0), step: (44.9, 0.3) },
+  Grid { origin: (-180.0, 0.0), step: (44.9, 0.3) },
+  Grid { origin: (180.0, -17.0), step: (3e-14, 7e-15) },
 ]
 
 fn draw_degrees(edit rng: Rng, origin: F64, step: F64) -> F64 {
@@ -127,7 +141,9 @@ fn Grid.draw_bounds(self, edit rng: Rng) -> Bounds {
       else => (a.0.nextafter(400.0), a.1.nextafter(-400.0))
     }
 
-    return Bounds(min(a.0, b.0), min(a.1, b.1), max(a.0, b.0), max(a.1, b.1)) catch _ { continue }
+    turn = if a.0 > 180.0 { -360.0 } else if a.0 < -180.0 { 360.0 } else { 0.0 }
+    (west, east) = (min(a.0, b.0) + turn, max(a.0, b.0) + turn)
+    return Bounds(west, min(a.1, b.1), east, max(a.1, b.1)) catch _ { continue }
   }
 }
 
@@ -148,9 +164,11 @@ test "a rectangle answers just as its box does" (seed: u32) {
   for grid in grids {
     box = grid.draw_bounds(edit rng)
     region = Region.from_polygons([[rectangle(box.west, box.south, box.east, box.north)]])
+    of_sides = Region.from_sides(box.west, box.south, box.east, box.north)
     for _ in 0..30 {
       bounds = grid.draw_bounds(edit rng)
       expect region.coverage(bounds) == box.coverage(bounds)
+      expect of_sides.coverage(bounds) == box.coverage(bounds)
     }
   }
 }
