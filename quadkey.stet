@@ -10,6 +10,7 @@ must not panic
 must terminate
 
 import big { Integer }
+import json
 import math { pi }
 
 part src/tile
@@ -20,5 +21,6 @@ part src/locate
 part src/walk
 part src/edge
 part src/region
+part src/geojson
 part proofs/order
 part proofs/walking

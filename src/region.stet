@@ -9,7 +9,8 @@ type Polygon { rings: List<Ring> }
 type Ring { edges: List<Edge> }
 
 // `path` leads to what's wrong, counting from 0. So "polygons[1][0][2]" is the third point of the
-// first ring of the second polygon. It's empty if the fault is with the whole region.
+// first ring of the second polygon. In GeoJSON it's like "features[7].geometry.coordinates[0][2]",
+// and for a side it's that side's name. It's empty if the fault is with the whole input.
 pub data BadRegion { path: Text, problem: RegionProblem }
 
 pub type RegionProblem =
@@ -20,6 +21,7 @@ pub type RegionProblem =
   | no_rings
   | no_polygons
   | no_area
+  | not_geojson(Text)
 
 BadRegion is Shown {
   fn text(self) -> Text {
@@ -31,6 +33,7 @@ BadRegion is Shown {
       :no_rings => "the polygon has no rings"
       :no_polygons => "the region has no polygons"
       :no_area => "the sides have no area: west and east meet, or south isn't less than north"
+      :not_geojson(complaint) => if @path.is_empty() { "the text {complaint}" } else { complaint }
     }
 
     if @path.is_empty() { reason } else { "{@path}: {reason}" }
