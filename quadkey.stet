@@ -20,6 +20,7 @@ part src/bounds
 part src/locate
 part src/walk
 part src/edge
+part src/index
 part src/region
 part src/geojson
 part proofs/order

@@ -2,11 +2,13 @@
 
 part of quadkey
 
-pub type Region { polygons: List<Polygon> }
+pub type Region { polygons: List<Polygon>, index: Index } where index.runs.size == polygons.size
 
-type Polygon { rings: List<Ring> }
+type Polygon { rings: List<Ring>, index: Index } where index.runs.size == rings.size
 
-type Ring { edges: List<Edge> }
+// The last point repeats the first. The index is of the edges, which go from each point to the
+// next.
+type Ring { points: List<Point>, shift: F64, index: Index } where index.runs.size == points.size - 1
 
 // `path` leads to what's wrong, counting from 0. So "polygons[1][0][2]" is the third point of the
 // first ring of the second polygon. In GeoJSON it's like "features[7].geometry.coordinates[0][2]",
@@ -113,33 +115,39 @@ fn region_of(given: [List<List<Point>>]) -> Region {
     }
   }
 
-  Region { polygons }
+  group_nearby(edit polygons, polygon => polygon.index.box())
+  index = Index(polygons.map(polygon => polygon.index.box()))
+  Region { polygons, index }
 }
 
-fn Polygon.new(rings: [List<Point>], shift: F64) -> Polygon {
-  Polygon { rings: rings.map(points => Ring(points, shift)) }
+fn Polygon.new(given: [List<Point>], shift: F64) -> Polygon {
+  var rings = given.map(points => Ring(points, shift))
+  group_nearby(edit rings, ring => ring.index.box())
+  index = Index(rings.map(ring => ring.index.box()))
+  Polygon { rings, index }
 }
 
-fn Ring.new(points: [Point], shift: F64) -> Ring {
-  var edges = List<Edge>()
-  for at, point in points {
-    next = points[(at + 1) % points.size]
-    if next != point { edges.push(Edge(point, next, shift)) }
-  }
+fn Ring.new(given: [Point], shift: F64) -> Ring {
+  require not given.is_empty()
 
-  Ring { edges }
+  var points = given + [given[0]]
+  points.dedup()
+  boxes = List.filled_by(points.size - 1, at => Edge(points[at], points[at + 1], shift).box())
+  Ring { points, shift, index: Index(boxes) }
 }
 
 // The region's coverage test, as in `pyramid.tiles(bounds => region.coverage(bounds))`. Bounds that
 // its polygons only cover together are partial.
 pub fn Region.coverage(self, bounds: Bounds) -> Coverage {
-  var coverage = Coverage.empty
-  for polygon in @polygons {
-    match polygon.coverage(bounds) {
+  var coverage = Coverage.empty, from = 0
+  while @index.next_near(bounds, from) is some(at) {
+    match @polygons[at].coverage(bounds) {
       :full => return :full
       :partial => coverage = :partial
       :empty => {}
     }
+
+    from = at + 1
   }
 
   coverage
@@ -147,27 +155,39 @@ pub fn Region.coverage(self, bounds: Bounds) -> Coverage {
 
 // A point is in a polygon if it's in an odd number of its rings.
 fn Polygon.coverage(self, bounds: Bounds) -> Coverage {
-  var is_inside = false
-  for ring in @rings {
-    match ring.coverage(bounds) {
+  var is_inside = false, from = 0
+  while @index.next_near(bounds, from) is some(at) {
+    match @rings[at].coverage(bounds) {
       :partial => return :partial
       :full => is_inside = not is_inside
       :empty => {}
     }
+
+    from = at + 1
   }
 
   if is_inside { :full } else { :empty }
 }
 
 // If no edge passes through the bounds, they're all inside the ring or all outside it, and so one
-// ray decides.
+// ray decides. A run of edges that's away from them is settled by its two ends, however it winds.
 fn Ring.coverage(self, bounds: Bounds) -> Coverage {
-  var is_inside = false
-  for edge in @edges {
-    match edge.meeting(bounds) {
-      :passes_through => return :partial
-      :crosses_ray => is_inside = not is_inside
-      :misses => {}
+  var is_inside = false, at = 0
+  while @index.runs.get(at) is some(run) {
+    if run.box.overlaps(bounds) {
+      match Edge(@points[at], @points[at + 1], @shift).meeting(bounds) {
+        :passes_through => return :partial
+        :crosses_ray => is_inside = not is_inside
+        :misses => {}
+      }
+
+      at += 1
+    } else {
+      if crosses_ray(run.box, @points[at].1, @points[run.end].1, bounds) {
+        is_inside = not is_inside
+      }
+
+      at = run.end
     }
   }
 

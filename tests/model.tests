@@ -159,6 +159,33 @@ test "a region answers as the model does" (seed: u32) {
   }
 }
 
+test "so does one with enough polygons, rings and edges for most to be skipped" (seed: u32) {
+  var rng = random.new(seed)
+  wide = Grid { origin: (180.0, 0.0), step: (4.0, 4.0) }
+  small = List.filled_by(1 + rng.below(30), _ => {
+    Grid { origin: wide.draw_point(edit rng), step: (1.0, 1.0) }.draw_ring(edit rng)
+  })
+
+  // Each point of this ring is near the one before it.
+  var winding: List<Point> = [(176.0, -4.0), (184.0, -4.0), (184.0, 4.0)]
+  for at in 2..rng.below(100) {
+    winding.push(Grid { origin: winding[at], step: (0.5, 0.125) }.draw_point(edit rng))
+  }
+
+  shapes: List<List<List<List<Point>>>> = [
+    small.map(ring => [ring]),
+    [small + [winding]],
+    [[winding]],
+  ]
+  for polygons in shapes {
+    region = Region.from_polygons(polygons)
+    for _ in 0..8 {
+      bounds = Grid { origin: wide.draw_point(edit rng), step: (0.5, 0.5) }.draw_bounds(edit rng)
+      expect region.coverage(bounds) == model_coverage(polygons, bounds)
+    }
+  }
+}
+
 test "a rectangle answers just as its box does" (seed: u32) {
   var rng = random.new(seed)
   for grid in grids {
