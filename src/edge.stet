@@ -57,7 +57,19 @@ fn straddles_ray(from: F64, to: F64, bounds: Bounds) -> Bool {
 
 // Returns 1 if the point is to the left of the edge's line, -1 if it's to the right, and 0 if it's
 // on it.
+//
+// Floats settle all but the closest calls. Each step rounds by at most 2^-53 of its result, and
+// what's multiplied by the width or the height is at most 900. So the area is out by less than
+// 5e-13 of their sum, apart from underflow, which loses less than the smallest normal float.
 fn Edge.side_of(self, point: Point) -> Int {
+  width = @high.0 - @low.0
+  height = @high.1 - @low.1
+  area = width * (point.1 - @low.1) - height * (point.0 - @shift - @low.0)
+  doubt = 1e-12 * (width.abs() + height.abs()) + F64.smallest_normal()
+  if area > doubt { 1 } else if area < -doubt { -1 } else { @exact_side_of(point) }
+}
+
+fn Edge.exact_side_of(self, point: Point) -> Int {
   width = exact(@high.0).sub(exact(@low.0))
   height = exact(@high.1).sub(exact(@low.1))
   across = exact(point.0).sub(exact(@shift)).sub(exact(@low.0))

@@ -186,6 +186,21 @@ test "so does one with enough polygons, rings and edges for most to be skipped" 
   }
 }
 
+test "so does one whose edge is within a few floats of a corner" (seed: u32) {
+  var rng = random.new(seed)
+  a = (rng.float() * 720.0 - 360.0, rng.float() * 80.0)
+  b = (rng.float() * 720.0 - 360.0, rng.float() * -80.0)
+  polygons: List<List<List<Point>>> = [[[a, b, (a.0, b.1)]]]
+  region = Region.from_polygons(polygons)
+  along = rng.float()
+  x = (a.0 + along * (b.0 - a.0) + 180.0).floor_mod(360.0) - 180.0
+  grid = Grid { origin: (x, a.1 + along * (b.1 - a.1)), step: (3e-14, 1e-14) }
+  for _ in 0..30 {
+    bounds = grid.draw_bounds(edit rng)
+    expect region.coverage(bounds) == model_coverage(polygons, bounds)
+  }
+}
+
 test "a rectangle answers just as its box does" (seed: u32) {
   var rng = random.new(seed)
   for grid in grids {
