@@ -1,17 +1,17 @@
 import system { FakeLog, FakeStdout }
 
 test "the walk finds the tiles that asking about each one finds" {
-  edges = edges_of(coast)
+  sicily = Region.from_polygons([[coast]])
   root = Tile.from_quadkey("122")
   var expected = List<Tile>()
   for column in root.column() << 7..(root.column() + 1) << 7 {
     for row in root.row() << 7..(root.row() + 1) << 7 {
       tile = Tile(10, column, row)
-      if coverage(edges, tile.bounds()) != :empty { expected.push(tile) }
+      if sicily.coverage(tile.bounds()) != :empty { expected.push(tile) }
     }
   }
 
-  tiles = Pyramid { shallowest: 10, deepest: 10 }.tiles(bounds => coverage(edges, bounds))
+  tiles = Pyramid { shallowest: 10, deepest: 10 }.tiles(bounds => sicily.coverage(bounds))
   expect tiles == expected.sorted()
   expect tiles.has(Tile.at_point(10, 14.9934, 37.7510))
 }
