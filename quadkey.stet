@@ -9,7 +9,6 @@ must be proved
 must not panic
 must terminate
 
-import big { Integer }
 import json
 import math { pi }
 
@@ -19,6 +18,7 @@ part src/keys
 part src/bounds
 part src/locate
 part src/walk
+part src/exact
 part src/edge
 part src/index
 part src/region

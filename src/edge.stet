@@ -57,35 +57,17 @@ fn straddles_ray(from: F64, to: F64, bounds: Bounds) -> Bool {
 
 // Returns 1 if the point is to the left of the edge's line, -1 if it's to the right, and 0 if it's
 // on it.
-//
-// Floats settle all but the closest calls. Each step rounds by at most 2^-53 of its result, and
-// what's multiplied by the width or the height is at most 900. So the area is out by less than
-// 5e-13 of their sum, apart from underflow, which loses less than the smallest normal float.
 fn Edge.side_of(self, point: Point) -> Int {
-  width = @high.0 - @low.0
-  height = @high.1 - @low.1
-  area = width * (point.1 - @low.1) - height * (point.0 - @shift - @low.0)
-  doubt = 1e-12 * (width.abs() + height.abs()) + F64.smallest_normal()
-  if area > doubt { 1 } else if area < -doubt { -1 } else { @exact_side_of(point) }
-}
-
-fn Edge.exact_side_of(self, point: Point) -> Int {
-  width = exact(@high.0).sub(exact(@low.0))
-  height = exact(@high.1).sub(exact(@low.1))
-  across = exact(point.0).sub(exact(@shift)).sub(exact(@low.0))
-  up = exact(point.1).sub(exact(@low.1))
-  width.mul(up).compare(height.mul(across))
-}
-
-// Every finite float is a whole multiple of the smallest one, 2^-1074. This returns that multiple.
-fn exact(number: F64) -> Integer {
-  exponent = Int((number.bits() >> 52) & 0x7ff)
-  fraction = Int(number.bits() & ((1 << 52) - 1))
-  magnitude = if exponent == 0 {
-    Integer.from_int(fraction)
-  } else {
-    Integer.from_int((1 << 52) + fraction).shl(exponent - 1)
-  }
-
-  if number < 0.0 { magnitude.neg() } else { magnitude }
+  // This is the cross product of the edge and the way from its low end to the point, multiplied
+  // out.
+  sign_of_sum([
+    Product(@low.0, @high.1),
+    Product(-@high.0, @low.1),
+    Product(@high.0, point.1),
+    Product(-@low.0, point.1),
+    Product(point.0, @low.1),
+    Product(-point.0, @high.1),
+    Product(@shift, @high.1),
+    Product(-@shift, @low.1),
+  ])
 }

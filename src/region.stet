@@ -8,7 +8,8 @@ type Polygon { rings: List<Ring>, index: Index } where index.runs.size == rings.
 
 // The last point repeats the first. The index is of the edges, which go from each point to the
 // next.
-type Ring { points: List<Point>, shift: F64, index: Index } where index.runs.size == points.size - 1
+type Ring { points: List<Point>, shift: F64, index: Index }
+  where index.runs.size == max(points.size - 1, 0)
 
 // `path` leads to what's wrong, counting from 0. So "polygons[1][0][2]" is the third point of the
 // first ring of the second polygon. In GeoJSON it's like "features[7].geometry.coordinates[0][2]",
@@ -46,6 +47,8 @@ BadRegion is Shown {
 // and needn't repeat its first point. What lies past ±180 comes round on the other side, as a
 // polygon of its own.
 pub fn Region.from_polygons(polygons: [List<List<Point>>]) -> Region fails BadRegion {
+  claim succeeds == (polygons.size > 0 and every rings in polygons { is_polygon(rings) })
+
   for at, rings in polygons {
     check_polygon(rings) catch e { fail BadRegion { ..e, path: "polygons[{at}]{e.path}" } }
   }
@@ -57,6 +60,13 @@ pub fn Region.from_polygons(polygons: [List<List<Point>>]) -> Region fails BadRe
 // Takes the sides as `Bounds` does. But if west is more than east, the region is the part on each
 // side of longitude 180.
 pub fn Region.from_sides(west: F64, south: F64, east: F64, north: F64) -> Region fails BadRegion {
+  claim succeeds
+    == (-180.0 <= west <= 180.0
+      and -180.0 <= east <= 180.0
+      and -90.0 <= south < north <= 90.0
+      and west != east
+      and not (west == 180.0 and east == -180.0))
+
   if not (-180.0 <= west <= 180.0) { fail BadRegion { path: "west", problem: :longitude(west) } }
   if not (-90.0 <= south <= 90.0) { fail BadRegion { path: "south", problem: :latitude(south) } }
   if not (-180.0 <= east <= 180.0) { fail BadRegion { path: "east", problem: :longitude(east) } }
@@ -76,6 +86,8 @@ fn rectangle(west: F64, south: F64, east: F64, north: F64) -> List<Point> {
 
 // A refusal's path starts at the polygon, so the caller has to put the polygon's own before it.
 fn check_polygon(rings: [List<Point>]) fails BadRegion {
+  claim succeeds == is_polygon(rings)
+
   if rings.is_empty() { fail BadRegion { path: "", problem: :no_rings } }
   for ring, points in rings {
     for at, point in points {
@@ -95,9 +107,33 @@ fn problem_with(point: Point) -> RegionProblem? {
 }
 
 fn has_three_different(points: [Point]) -> Bool {
+  claim if every point in points { is_in_range(point) } {
+    result == any a in points {
+      any b in points {
+        any c in points { a != b and b != c and c != a }
+      }
+    }
+  }
+
   first = points.first() else return false
   second = points.first_where(point => point != first) else return false
   points.any(point => point != first and point != second)
+}
+
+pub spec fn is_polygon(rings: [List<Point>]) -> Bool {
+  rings.size > 0 and every points in rings { is_ring(points) }
+}
+
+pub spec fn is_ring(points: [Point]) -> Bool {
+  (every point in points { is_in_range(point) }) and any a in points {
+    any b in points {
+      any c in points { a != b and b != c and c != a }
+    }
+  }
+}
+
+pub spec fn is_in_range(point: Point) -> Bool {
+  -360.0 <= point.0 <= 360.0 and -90.0 <= point.1 <= 90.0
 }
 
 // A polygon that goes past ±180 has a whole copy on the other side of the world. Neither has to be
@@ -128,17 +164,19 @@ fn Polygon.new(given: [List<Point>], shift: F64) -> Polygon {
 }
 
 fn Ring.new(given: [Point], shift: F64) -> Ring {
-  require not given.is_empty()
-
-  var points = given + [given[0]]
+  var points = given + given.first_items(1)
   points.dedup()
-  boxes = List.filled_by(points.size - 1, at => Edge(points[at], points[at + 1], shift).box())
+  boxes =
+    List.filled_by(max(points.size - 1, 0), at => Edge(points[at], points[at + 1], shift).box())
   Ring { points, shift, index: Index(boxes) }
 }
 
 // The region's coverage test, as in `pyramid.tiles(bounds => region.coverage(bounds))`. Bounds that
 // its polygons only cover together are partial.
 pub fn Region.coverage(self, bounds: Bounds) -> Coverage {
+  claim never panics
+  claim terminates
+
   var coverage = Coverage.empty, from = 0
   while @index.next_near(bounds, from) is some(at) {
     match @polygons[at].coverage(bounds) {
