@@ -25,3 +25,4 @@ part src/region
 part src/geojson
 part proofs/order
 part proofs/walking
+part proofs/skipping

@@ -18,9 +18,9 @@ fn Edge.new(a: Point, b: Point, shift: F64) -> Edge {
 // ends up beyond ±180, and it's still beyond, so the box compares exactly with any bounds.
 fn Edge.box(self) -> Bounds {
   Bounds {
-    west: min(@low.0, @high.0) + @shift,
+    west: min(@low.0 + @shift, @high.0 + @shift),
     south: @low.1,
-    east: max(@low.0, @high.0) + @shift,
+    east: max(@low.0 + @shift, @high.0 + @shift),
     north: @high.1,
   }
 }

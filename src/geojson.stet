@@ -19,6 +19,8 @@ pub fn Region.from_geojson(text: [u8]) -> Region fails BadRegion {
 }
 
 fn read_geojson(text: [u8], edit polygons: List<List<List<Point>>>) {
+  claim if are_polygons(old polygons) { are_polygons(polygons) }
+
   // These let a member that's ignored hold any JSON at all.
   document = json.parse_with(text, json.Options { allow_duplicates: true, keep_deeper_raw: true })
   root = document.root()
@@ -32,6 +34,8 @@ fn read_geojson(text: [u8], edit polygons: List<List<List<Point>>>) {
 }
 
 fn read_feature(feature: json.Node, edit polygons: List<List<List<Point>>>) {
+  claim if are_polygons(old polygons) { are_polygons(polygons) }
+
   kind = member(feature, "type")
   if kind.text() != "Feature" { fail kind.error("must be Feature") }
   geometry = member(feature, "geometry")
@@ -39,6 +43,8 @@ fn read_feature(feature: json.Node, edit polygons: List<List<List<Point>>>) {
 }
 
 fn read_geometry(geometry: json.Node, edit polygons: List<List<List<Point>>>) {
+  claim if are_polygons(old polygons) { are_polygons(polygons) }
+
   max_depth 100  // The JSON reader's own limit of 100 levels comes first.
 
   kind = member(geometry, "type")
@@ -58,6 +64,8 @@ fn read_geometry(geometry: json.Node, edit polygons: List<List<List<Point>>>) {
 }
 
 fn read_polygon(coordinates: json.Node) -> List<List<Point>> {
+  claim if succeeds { is_polygon(result) }
+
   rings = coordinates.list(f: ring => ring.list(f: read_point))
   check_polygon(rings) catch e {
     fail BadRegion { ..e, path: "{coordinates.error("is refused").path}{e.path}" }

@@ -6,13 +6,19 @@ part of quadkey
 // split evenly into two shorter ones. So going through the list is going through a balanced tree,
 // and jumping to a run's end skips a subtree.
 type Index { runs: List<Run> } where every at in 0..runs.size { at < runs[at].end <= runs.size }
+  claim @runs.is_empty() or @runs[0].end == @runs.size
+  claim every run in @runs { run.box.has_no_nan() }
 
 // `end` is the position after the run's last item, and `box` contains all of its items.
 type Run { box: Bounds, end: Size }
 
 // Takes each item's box.
 fn Index.new(boxes: [Bounds]) -> Index {
+  proved require every box in boxes { box.has_no_nan() }
   claim result.runs.size == boxes.size
+  claim every at in 0..boxes.size {
+    every item in at..result.runs[at].end { result.runs[at].box.surrounds(boxes[item]) }
+  }
 
   var runs = List<Run>()
   for at in 0..boxes.size {
@@ -25,22 +31,10 @@ fn Index.new(boxes: [Bounds]) -> Index {
 
 fn Index.box(self) -> Bounds { @runs.first()?.box else nowhere }
 
-// Returns the first position, from this one on, whose item may overlap the bounds.
-fn Index.next_near(self, bounds: Bounds, from: Size) -> Size? {
-  claim if result is some(at) { from <= at < @runs.size }
-
-  var at = from
-  while @runs.get(at) is some(run) {
-    if run.box.overlaps(bounds) { return at }
-    at = run.end
-  }
-
-  none
-}
-
 fn end_of_run(at: Size, size: Size) -> Size {
   require at < size
   claim at < result <= size
+  claim at > 0 or result == size
 
   var start = 0, end = size
   while start < at {
@@ -60,6 +54,10 @@ const nowhere = Bounds {
 }
 
 fn box_around(boxes: [Bounds]) -> Bounds {
+  claim if every box in boxes { box.has_no_nan() } {
+    result.has_no_nan() and every box in boxes { result.surrounds(box) }
+  }
+
   var around = nowhere
   for box in boxes {
     around = Bounds {
@@ -72,6 +70,13 @@ fn box_around(boxes: [Bounds]) -> Bounds {
 
   around
 }
+
+// This is `contains`, for boxes that may have no area.
+spec fn Bounds.surrounds(self, other: Bounds) -> Bool {
+  @west <= other.west and other.east <= @east and @south <= other.south and other.north <= @north
+}
+
+spec fn Bounds.has_no_nan(self) -> Bool { @surrounds(self) }
 
 // Reorders the items so that each run's are near one another, by cutting it across the way that
 // they're most spread out. The order only affects speed.

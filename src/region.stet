@@ -3,13 +3,22 @@
 part of quadkey
 
 pub type Region { polygons: List<Polygon>, index: Index } where index.runs.size == polygons.size
+  claim every at, run in @index.runs {
+    every item in at..run.end { run.box.surrounds(@polygons[item].index.box()) }
+  }
 
 type Polygon { rings: List<Ring>, index: Index } where index.runs.size == rings.size
+  claim every at, run in @index.runs {
+    every item in at..run.end { run.box.surrounds(@rings[item].index.box()) }
+  }
 
 // The last point repeats the first. The index is of the edges, which go from each point to the
 // next.
-type Ring { points: List<Point>, shift: F64, index: Index }
-  where index.runs.size == max(points.size - 1, 0)
+type Ring { points: List<Point>, shift: F64, index: Index } where index.runs.size == points.size - 1
+  claim @points[0] == @points[@points.size - 1]
+  claim every at, run in @index.runs {
+    every item in at..run.end { run.box.surrounds(@edge(item).box()) }
+  }
 
 // `path` leads to what's wrong, counting from 0. So "polygons[1][0][2]" is the third point of the
 // first ring of the second polygon. In GeoJSON it's like "features[7].geometry.coordinates[0][2]",
@@ -47,7 +56,7 @@ BadRegion is Shown {
 // and needn't repeat its first point. What lies past ±180 comes round on the other side, as a
 // polygon of its own.
 pub fn Region.from_polygons(polygons: [List<List<Point>>]) -> Region fails BadRegion {
-  claim succeeds == (polygons.size > 0 and every rings in polygons { is_polygon(rings) })
+  claim succeeds == (polygons.size > 0 and are_polygons(polygons))
 
   for at, rings in polygons {
     check_polygon(rings) catch e { fail BadRegion { ..e, path: "polygons[{at}]{e.path}" } }
@@ -120,6 +129,10 @@ fn has_three_different(points: [Point]) -> Bool {
   points.any(point => point != first and point != second)
 }
 
+pub spec fn are_polygons(polygons: [List<List<Point>>]) -> Bool {
+  every rings in polygons { is_polygon(rings) }
+}
+
 pub spec fn is_polygon(rings: [List<Point>]) -> Bool {
   rings.size > 0 and every points in rings { is_ring(points) }
 }
@@ -139,6 +152,8 @@ pub spec fn is_in_range(point: Point) -> Bool {
 // A polygon that goes past ±180 has a whole copy on the other side of the world. Neither has to be
 // cut, since no bounds go that far.
 fn region_of(given: [List<List<Point>>]) -> Region {
+  proved require are_polygons(given)
+
   var polygons = List<Polygon>()
   for rings in given {
     polygons.push(Polygon(rings, 0.0))
@@ -157,6 +172,8 @@ fn region_of(given: [List<List<Point>>]) -> Region {
 }
 
 fn Polygon.new(given: [List<Point>], shift: F64) -> Polygon {
+  proved require is_polygon(given) and shift.is_finite()
+
   var rings = given.map(points => Ring(points, shift))
   group_nearby(edit rings, ring => ring.index.box())
   index = Index(rings.map(ring => ring.index.box()))
@@ -164,11 +181,17 @@ fn Polygon.new(given: [List<Point>], shift: F64) -> Polygon {
 }
 
 fn Ring.new(given: [Point], shift: F64) -> Ring {
-  var points = given + given.first_items(1)
-  points.dedup()
-  boxes =
-    List.filled_by(max(points.size - 1, 0), at => Edge(points[at], points[at + 1], shift).box())
+  proved require is_ring(given) and shift.is_finite()
+
+  points = given + [given[0]]
+  boxes = List.filled_by(given.size, at => Edge(points[at], points[at + 1], shift).box())
   Ring { points, shift, index: Index(boxes) }
+}
+
+fn Ring.edge(self, at: Int) -> Edge {
+  require 0 <= at < @points.size - 1
+
+  Edge(@points[at], @points[at + 1], @shift)
 }
 
 // The region's coverage test, as in `pyramid.tiles(bounds => region.coverage(bounds))`. Bounds that
@@ -176,16 +199,34 @@ fn Ring.new(given: [Point], shift: F64) -> Ring {
 pub fn Region.coverage(self, bounds: Bounds) -> Coverage {
   claim never panics
   claim terminates
+  claim if bounds.has_area() { result == @scanned(bounds) }
 
-  var coverage = Coverage.empty, from = 0
-  while @index.next_near(bounds, from) is some(at) {
-    match @polygons[at].coverage(bounds) {
-      :full => return :full
-      :partial => coverage = :partial
-      :empty => {}
+  var coverage = Coverage.empty, at = 0
+  while @index.runs.get(at) is some(run) {
+    invariant 0 <= at <= @polygons.size and coverage != :full
+    invariant if bounds.has_area() {
+      (every done in 0..at { @polygons[done].scanned(bounds) != :full })
+        and (coverage == :partial)
+          == any done in 0..at { @polygons[done].scanned(bounds) == :partial }
     }
 
-    from = at + 1
+    if run.box.overlaps(bounds) {
+      match @polygons[at].coverage(bounds) {
+        :full => return :full
+        :partial => coverage = :partial
+        :empty => {}
+      }
+
+      at += 1
+    } else {
+      prove every item in at..run.end {
+        if bounds.has_area() { @polygons[item].scanned(bounds) == :empty }
+      } by {
+        far_polygon_is_empty(@polygons[item], bounds)
+      }
+
+      at = run.end
+    }
   }
 
   coverage
@@ -193,15 +234,28 @@ pub fn Region.coverage(self, bounds: Bounds) -> Coverage {
 
 // A point is in a polygon if it's in an odd number of its rings.
 fn Polygon.coverage(self, bounds: Bounds) -> Coverage {
-  var is_inside = false, from = 0
-  while @index.next_near(bounds, from) is some(at) {
-    match @rings[at].coverage(bounds) {
-      :partial => return :partial
-      :full => is_inside = not is_inside
-      :empty => {}
+  claim if bounds.has_area() { result == @scanned(bounds) }
+
+  var is_inside = false, at = 0
+  while @index.runs.get(at) is some(run) {
+    invariant 0 <= at <= @rings.size
+    invariant if bounds.has_area() {
+      is_inside == @is_in_odd(bounds, at)
+        and every done in 0..at { @rings[done].scanned(bounds) != :partial }
     }
 
-    from = at + 1
+    if run.box.overlaps(bounds) {
+      match @rings[at].coverage(bounds) {
+        :partial => return :partial
+        :full => is_inside = not is_inside
+        :empty => {}
+      }
+
+      at += 1
+    } else {
+      proof if bounds.has_area() { skip_rings(self, bounds, at, run.end) }
+      at = run.end
+    }
   }
 
   if is_inside { :full } else { :empty }
@@ -210,10 +264,18 @@ fn Polygon.coverage(self, bounds: Bounds) -> Coverage {
 // If no edge passes through the bounds, they're all inside the ring or all outside it, and so one
 // ray decides. A run of edges that's away from them is settled by its two ends, however it winds.
 fn Ring.coverage(self, bounds: Bounds) -> Coverage {
+  claim if bounds.has_area() { result == @scanned(bounds) }
+
   var is_inside = false, at = 0
   while @index.runs.get(at) is some(run) {
+    invariant 0 <= at <= @index.runs.size
+    invariant if bounds.has_area() {
+      is_inside == @crosses_odd(bounds, at)
+        and every done in 0..at { @edge(done).meeting(bounds) != :passes_through }
+    }
+
     if run.box.overlaps(bounds) {
-      match Edge(@points[at], @points[at + 1], @shift).meeting(bounds) {
+      match @edge(at).meeting(bounds) {
         :passes_through => return :partial
         :crosses_ray => is_inside = not is_inside
         :misses => {}
@@ -221,6 +283,7 @@ fn Ring.coverage(self, bounds: Bounds) -> Coverage {
 
       at += 1
     } else {
+      proof if bounds.has_area() { skip_edges(self, bounds, run.box, at, run.end) }
       if crosses_ray(run.box, @points[at].1, @points[run.end].1, bounds) {
         is_inside = not is_inside
       }
