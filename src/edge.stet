@@ -58,16 +58,22 @@ fn straddles_ray(from: F64, to: F64, bounds: Bounds) -> Bool {
 // Returns 1 if the point is to the left of the edge's line, -1 if it's to the right, and 0 if it's
 // on it.
 fn Edge.side_of(self, point: Point) -> Int {
+  spec width = whole(@high.0) - whole(@low.0)
+  spec height = whole(@high.1) - whole(@low.1)
+  spec across = whole(point.0) - (whole(@low.0) + whole(@shift))
+  spec up = whole(point.1) - whole(@low.1)
+  claim result == sign(width * up - height * across)
+
   // This is the cross product of the edge and the way from its low end to the point, multiplied
   // out.
   sign_of_sum([
     Product(@low.0, @high.1),
-    Product(-@high.0, @low.1),
+    Product(@high.0, @low.1).negated(),
     Product(@high.0, point.1),
-    Product(-@low.0, point.1),
+    Product(@low.0, point.1).negated(),
     Product(point.0, @low.1),
-    Product(-point.0, @high.1),
+    Product(point.0, @high.1).negated(),
     Product(@shift, @high.1),
-    Product(-@shift, @low.1),
+    Product(@shift, @low.1).negated(),
   ])
 }

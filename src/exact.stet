@@ -8,19 +8,29 @@ type Product { digits: i128, exponent: Int }
   where -(1 << 106) <= digits <= 1 << 106 and 0 <= exponent <= 4096
 
 fn Product.new(a: F64, b: F64) -> Product {
+  claim result.value() == whole(a) * whole(b)
+
+  proof shift_of_sum(exponent_of(a), exponent_of(b))
   Product {
     digits: i128(digits_of(a)) * i128(digits_of(b)),
     exponent: exponent_of(a) + exponent_of(b),
   }
 }
 
+fn Product.negated(self) -> Product {
+  claim result.value() == -@value()
+
+  Product { digits: -@digits, exponent: @exponent }
+}
+
 // A finite float is its digits times 2 to the power of its exponent, times 2^-1074.
 fn digits_of(number: F64) -> Int {
   claim -(1 << 53) < result < 1 << 53
 
-  fraction = Int(number.bits() & ((1 << 52) - 1))
-  magnitude = if number.abs() < F64.smallest_normal() { fraction } else { (1 << 52) + fraction }
-  if number < 0.0 { -magnitude } else { magnitude }
+  bits = number.bits()
+  fraction = Int(bits & ((1 << 52) - 1))
+  magnitude = if (bits >> 52) & 0x7ff == 0 { fraction } else { (1 << 52) + fraction }
+  if bits >> 63 == 1 { -magnitude } else { magnitude }
 }
 
 fn exponent_of(number: F64) -> Int { max(Int((number.bits() >> 52) & 0x7ff) - 1, 0) }
@@ -28,16 +38,63 @@ fn exponent_of(number: F64) -> Int { max(Int((number.bits() >> 52) & 0x7ff) - 1,
 // Returns -1, 0 or 1. It adds from the lowest exponent up, and drops the bits that no later product
 // can reach. Those are worth less than 1, so they only matter if the rest comes to 0.
 fn sign_of_sum(take products: [Product; 8]) -> Int {
+  claim result == sign((old products).sum(product => product.value()))
+
   products.sort_by(product => product.exponent)
   var total: i128 = 0, exponent = 0, has_dropped_bits = false
+  spec var dropped = 0
   for at, product in products {
     invariant -at * (1 << 106) <= total <= at * (1 << 106)
+    invariant exponent == if at == 0 { 0 } else { products[at - 1].exponent }
+    invariant products[..at].sum(done => done.value()) == total * (1 << exponent) + dropped
+    invariant 0 <= dropped < 1 << exponent and has_dropped_bits == (dropped > 0)
 
-    gap = min(product.exponent - exponent, 120)
-    if total & ((i128(1) << gap) - 1) != 0 { has_dropped_bits = true }
-    total = (total >> gap) + product.digits
+    (kept, is_exact) = shift_down(total, product.exponent - exponent)
+    proof drop_bits(total, kept, dropped, exponent, product.exponent - exponent)
+    spec dropped += (total - kept * (1 << (product.exponent - exponent))) * (1 << exponent)
+    if not is_exact { has_dropped_bits = true }
+    total = kept + product.digits
     exponent = product.exponent
   }
 
   if total < 0 { -1 } else if total > 0 or has_dropped_bits { 1 } else { 0 }
+}
+
+// Divides by 2^count, rounding down, and says whether that left no remainder.
+fn shift_down(number: i128, count: Int) -> (i128, Bool) {
+  require count >= 0, -(1 << 110) <= number < 1 << 110
+  claim 0 <= number - result.0 * (1 << count) < 1 << count
+  claim result.1 == (number == result.0 * (1 << count))
+  claim min(number, 0) <= result.0 <= max(number, 0)
+
+  if count > 110 {
+    proof shift_of_sum(110, count - 110)
+    return (if number < 0 { -1 } else { 0 }, number == 0)
+  }
+
+  kept = number >> count
+  (kept, kept << count == number)
+}
+
+proof fn drop_bits(total: Int, kept: Int, dropped: Int, exponent: Int, count: Int) {
+  require exponent >= 0, count >= 0, 0 <= dropped < 1 << exponent
+
+  spec remainder = total - kept * (1 << count)
+
+  require 0 <= remainder < 1 << count
+
+  claim total * (1 << exponent) == kept * (1 << (exponent + count)) + remainder * (1 << exponent)
+  claim 0 <= dropped + remainder * (1 << exponent) < 1 << (exponent + count)
+  claim (remainder * (1 << exponent) > 0) == (remainder > 0)
+
+  shift_of_sum(exponent, count)
+}
+
+spec fn Product.value(self) -> Int { @digits * (1 << @exponent) }
+
+// Every finite float is a whole multiple of the smallest one. This is that multiple.
+spec fn whole(number: F64) -> Int { digits_of(number) * (1 << exponent_of(number)) }
+
+spec fn sign(number: Int) -> Int {
+  if number < 0 { -1 } else if number > 0 { 1 } else { 0 }
 }
