@@ -3,7 +3,10 @@
 
 must be proved
 
-import ./quadkey { Bounds, Coverage, Pyramid, Tile, accepts, answer, is_consistent, max_zoom }
+import ./quadkey {
+  Bounds, Coverage, Pyramid, Region, Tile, accepts, answer, coming_round_is_exact, is_consistent,
+  max_zoom,
+}
 
 // A tile's coordinates name it, and no other.
 pub proof fn coordinates_lead_back(tile: Tile) {
@@ -159,6 +162,43 @@ pub fn tiles_of_a_box(pyramid: Pyramid, box: Bounds) -> List<Tile> {
   }
 
   pyramid.tiles(bounds => box.coverage(bounds))
+}
+
+// A region's coverage test never contradicts itself.
+pub proof fn region_is_consistent(region: Region) {
+  require deepest_rows_have_height(), coming_round_is_exact()
+
+  claim is_consistent(bounds => region.coverage(bounds))
+
+  prove every tile: Tile {
+    if tile.parent() is some(parent) and region.coverage(parent.bounds()) != :partial {
+      region.coverage(tile.bounds()) == region.coverage(parent.bounds())
+    }
+  } by {
+    if tile.parent() is some(parent) {
+      every_tile_has_area(tile)
+      every_tile_has_area(parent)
+      tile_is_inside_its_parent(tile)
+      quadkey.answer_holds_inside(region, parent.bounds(), tile.bounds())
+    }
+  }
+}
+
+// So a walk of a region gives exactly the tiles that asking about each alone would accept.
+pub fn tiles_of_a_region(pyramid: Pyramid, region: Region) -> List<Tile> {
+  claim if deepest_rows_have_height() and coming_round_is_exact() {
+    every tile: Tile {
+      result.has(tile) == (pyramid.has(tile) and region.coverage(tile.bounds()) != :empty)
+    }
+  }
+
+  prove if deepest_rows_have_height() and coming_round_is_exact() {
+    is_consistent(bounds => region.coverage(bounds))
+  } by {
+    region_is_consistent(region)
+  }
+
+  pyramid.tiles(bounds => region.coverage(bounds))
 }
 
 // A walk is generic, so its claims are only proved for the kinds of test that something passes it.

@@ -26,3 +26,4 @@ part src/geojson
 part proofs/order
 part proofs/walking
 part proofs/skipping
+part proofs/nesting

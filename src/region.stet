@@ -15,7 +15,8 @@ type Polygon { rings: List<Ring>, index: Index } where index.runs.size == rings.
 // The last point repeats the first. The index is of the edges, which go from each point to the
 // next.
 type Ring { points: List<Point>, shift: F64, index: Index } where index.runs.size == points.size - 1
-  claim @points[0] == @points[@points.size - 1]
+  claim identical(@points[0], @points[@points.size - 1])
+  claim is_shift(@shift) and every point in @points { is_in_range(point) }
   claim every at, run in @index.runs {
     every item in at..run.end { run.box.surrounds(@edge(item).box()) }
   }
@@ -149,6 +150,8 @@ pub spec fn is_in_range(point: Point) -> Bool {
   -360.0 <= point.0 <= 360.0 and -90.0 <= point.1 <= 90.0
 }
 
+spec fn is_shift(degrees: F64) -> Bool { degrees == 0.0 or degrees == 360.0 or degrees == -360.0 }
+
 // A polygon that goes past ±180 has a whole copy on the other side of the world. Neither has to be
 // cut, since no bounds go that far.
 fn region_of(given: [List<List<Point>>]) -> Region {
@@ -172,7 +175,7 @@ fn region_of(given: [List<List<Point>>]) -> Region {
 }
 
 fn Polygon.new(given: [List<Point>], shift: F64) -> Polygon {
-  proved require is_polygon(given) and shift.is_finite()
+  proved require is_polygon(given) and is_shift(shift)
 
   var rings = given.map(points => Ring(points, shift))
   group_nearby(edit rings, ring => ring.index.box())
@@ -181,7 +184,7 @@ fn Polygon.new(given: [List<Point>], shift: F64) -> Polygon {
 }
 
 fn Ring.new(given: [Point], shift: F64) -> Ring {
-  proved require is_ring(given) and shift.is_finite()
+  proved require is_ring(given) and is_shift(shift)
 
   points = given + [given[0]]
   boxes = List.filled_by(given.size, at => Edge(points[at], points[at + 1], shift).box())

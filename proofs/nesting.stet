@@ -1,0 +1,261 @@
+// Why a region that calls some bounds empty or full says the same of any bounds inside them. The
+// geometry is done in whole multiples of the smallest float, where nothing rounds.
+
+part of quadkey
+
+// A longitude that comes round the world compares with any other as if it weren't rounded. That's
+// so because subtracting 360 from a float of 180 to 360 is exact, which the prover can't follow.
+pub spec fn coming_round_is_exact() -> Bool {
+  every case: (F64, F64, F64) {
+    (longitude, shift, side) = case
+    if -360.0 <= longitude <= 360.0
+        and (shift == 360.0 or shift == -360.0)
+        and -180.0 <= side <= 180.0 {
+      compare_alike(longitude + shift, side, whole(longitude) + whole(shift), whole(side))
+    } else {
+      true
+    }
+  }
+}
+
+spec fn compare_alike(a: F64, b: F64, whole_a: Int, whole_b: Int) -> Bool {
+  (a < b) == (whole_a < whole_b) and (a > b) == (whole_a > whole_b)
+}
+
+proof fn larger_float_is_larger(a: F64, b: F64) {
+  require a < b
+  claim whole(a) < whole(b)
+
+  spec (low, high) = (exponent_of(a), exponent_of(b))
+  prove (low == high and digits_of(a) < digits_of(b))
+    or (low < high and digits_of(b) >= 1 << 52)
+    or (low > high and digits_of(a) <= -(1 << 52)) by bits
+  if low < high { shift_of_sum(low, high - low) }
+  if low > high { shift_of_sum(high, low - high) }
+}
+
+proof fn equal_floats_are_equal(a: F64, b: F64) {
+  require a == b
+  claim digits_of(a) == digits_of(b) and exponent_of(a) == exponent_of(b) by bits
+}
+
+proof fn order_is_kept(a: F64, b: F64) {
+  require not a.is_nan(), not b.is_nan()
+  claim compare_alike(a, b, whole(a), whole(b))
+
+  if a < b {
+    larger_float_is_larger(a, b)
+  } else if b < a {
+    larger_float_is_larger(b, a)
+  } else {
+    equal_floats_are_equal(a, b)
+  }
+}
+
+proof fn shift_keeps_order(longitude: F64, shift: F64, side: F64) {
+  require coming_round_is_exact(),
+    -360.0 <= longitude <= 360.0,
+    is_shift(shift),
+    -180.0 <= side <= 180.0
+  claim compare_alike(longitude + shift, side, whole(longitude) + whole(shift), whole(side))
+
+  if shift == 0.0 {
+    equal_floats_are_equal(shift, 0.0)
+    order_is_kept(longitude, side)
+  } else {
+    spec case = (longitude, shift, side)
+    prove compare_alike(case.0 + case.1, case.2, whole(case.0) + whole(case.1), whole(case.2))
+  }
+}
+
+spec data WholeEdge { low_x: Int, low_y: Int, high_x: Int, high_y: Int }
+spec data WholeBox { west: Int, south: Int, east: Int, north: Int }
+
+spec fn Edge.whole(self) -> WholeEdge {
+  WholeEdge {
+    low_x: whole(@low.0) + whole(@shift),
+    low_y: whole(@low.1),
+    high_x: whole(@high.0) + whole(@shift),
+    high_y: whole(@high.1),
+  }
+}
+
+spec fn Bounds.whole(self) -> WholeBox {
+  WholeBox { west: whole(@west), south: whole(@south), east: whole(@east), north: whole(@north) }
+}
+
+// This is positive to the left of the edge's line, and negative to the right.
+spec fn WholeEdge.side(self, x: Int, y: Int) -> Int {
+  (@high_x - @low_x) * (y - @low_y) - (@high_y - @low_y) * (x - @low_x)
+}
+
+spec fn WholeEdge.leftmost(self, box: WholeBox) -> Int {
+  @side(box.west, if @low_x < @high_x { box.north } else { box.south })
+}
+
+spec fn WholeEdge.rightmost(self, box: WholeBox) -> Int {
+  @side(box.east, if @low_x < @high_x { box.south } else { box.north })
+}
+
+spec fn WholeEdge.meeting(self, box: WholeBox) -> Meeting {
+  if box.north <= @low_y or @high_y <= box.south or max(@low_x, @high_x) <= box.west {
+    return :misses
+  }
+
+  if min(@low_x, @high_x) < box.east {
+    if @leftmost(box) <= 0 { return :misses }
+    if @rightmost(box) < 0 { return :passes_through }
+  }
+
+  if @low_y <= box.south { :crosses_ray } else { :misses }
+}
+
+proof fn edge_meets_alike(edge: Edge, bounds: Bounds) {
+  require coming_round_is_exact(), bounds.is_proper()
+  require is_in_range(edge.low),
+    is_in_range(edge.high),
+    is_shift(edge.shift),
+    edge.low.1 <= edge.high.1
+  claim edge.meeting(bounds) == edge.whole().meeting(bounds.whole())
+
+  order_is_kept(edge.low.0, edge.high.0)
+  order_is_kept(edge.low.1, edge.high.1)
+  order_is_kept(bounds.west, bounds.east)
+  order_is_kept(bounds.south, bounds.north)
+  order_is_kept(edge.low.1, bounds.south)
+  order_is_kept(edge.low.1, bounds.north)
+  order_is_kept(edge.high.1, bounds.south)
+  shift_keeps_order(edge.low.0, edge.shift, bounds.west)
+  shift_keeps_order(edge.low.0, edge.shift, bounds.east)
+  shift_keeps_order(edge.high.0, edge.shift, bounds.west)
+  shift_keeps_order(edge.high.0, edge.shift, bounds.east)
+}
+
+// Whether a point is east of the outer box, and between its ray and the inner one's.
+spec fn is_between_rays(x: Int, y: Int, outer: WholeBox, inner: WholeBox) -> Bool {
+  outer.east <= x and outer.south < y <= inner.south
+}
+
+spec fn WholeBox.nests(self, inner: WholeBox) -> Bool {
+  @west <= inner.west < inner.east <= @east and @south <= inner.south < inner.north <= @north
+}
+
+// An edge that stays out of the outer box crosses just one of the two rays when it has just one
+// end between them.
+proof fn edge_between_rays(edge: WholeEdge, outer: WholeBox, inner: WholeBox) {
+  require edge.low_y <= edge.high_y, outer.nests(inner), edge.meeting(outer) != :passes_through
+  claim edge.meeting(inner) != :passes_through
+  claim ((edge.meeting(outer) == :crosses_ray) != (edge.meeting(inner) == :crosses_ray))
+    == (is_between_rays(edge.low_x, edge.low_y, outer, inner)
+      != is_between_rays(edge.high_x, edge.high_y, outer, inner))
+
+  prove edge.rightmost(outer)
+    <= edge.rightmost(inner)
+    <= edge.leftmost(inner)
+    <= edge.leftmost(outer)
+  prove edge.low_y == edge.high_y or edge.rightmost(inner) < edge.leftmost(inner)
+
+  if outer.south < edge.high_y and edge.low_y < outer.north { edge_beside_box(edge, outer) }
+}
+
+// If an edge is level with some of a box, and the box is all on one side of its line, then the edge
+// is west or east of it there.
+proof fn edge_beside_box(edge: WholeEdge, box: WholeBox) {
+  require box.nests(box), box.south < edge.high_y, edge.low_y < box.north, edge.low_y <= edge.high_y
+  claim if edge.low_y == edge.high_y and edge.low_x != edge.high_x {
+    edge.rightmost(box) < 0 < edge.leftmost(box)
+  }
+
+  claim if edge.low_y < edge.high_y and edge.leftmost(box) <= 0 {
+    min(edge.low_x, edge.high_x) <= box.west
+      and (edge.low_y <= box.south or edge.low_x <= box.west)
+      and (edge.high_y >= box.north or edge.high_x <= box.west)
+  }
+
+  claim if edge.low_y < edge.high_y and edge.rightmost(box) >= 0 {
+    max(edge.low_x, edge.high_x) >= box.east
+      and (edge.low_y <= box.south or edge.low_x >= box.east)
+      and (edge.high_y >= box.north or edge.high_x >= box.east)
+  }
+}
+
+spec fn Ring.is_between_rays(self, at: Int, outer: Bounds, inner: Bounds) -> Bool {
+  0 <= at < @points.size
+    and is_between_rays(
+      whole(@points[at].0) + whole(@shift),
+      whole(@points[at].1),
+      outer.whole(),
+      inner.whole(),
+    )
+}
+
+// As all bounds are that `Bounds.new` gives.
+pub spec fn Bounds.is_proper(self) -> Bool { @has_area() and -180.0 <= @west and @east <= 180.0 }
+
+spec fn are_nested(outer: Bounds, inner: Bounds) -> Bool {
+  coming_round_is_exact() and outer.is_proper() and inner.has_area() and outer.surrounds(inner)
+}
+
+proof fn edges_between_rays(ring: Ring, outer: Bounds, inner: Bounds, count: Int) {
+  require are_nested(outer, inner), 0 <= count < ring.points.size
+  require every at in 0..count { ring.edge(at).meeting(outer) != :passes_through }
+  decreases count
+  claim every at in 0..count { ring.edge(at).meeting(inner) != :passes_through }
+  claim (ring.crosses_odd(outer, count) != ring.crosses_odd(inner, count))
+    == (ring.is_between_rays(0, outer, inner) != ring.is_between_rays(count, outer, inner))
+
+  if count > 0 {
+    edges_between_rays(ring, outer, inner, count - 1)
+    edge = ring.edge(count - 1)
+    edge_meets_alike(edge, outer)
+    edge_meets_alike(edge, inner)
+    order_is_kept(edge.low.1, edge.high.1)
+    boxes_nest(outer, inner)
+    edge_between_rays(edge.whole(), outer.whole(), inner.whole())
+  }
+}
+
+proof fn boxes_nest(outer: Bounds, inner: Bounds) {
+  require inner.has_area(), outer.surrounds(inner)
+  claim outer.whole().nests(inner.whole())
+
+  order_is_kept(outer.west, inner.west)
+  order_is_kept(inner.west, inner.east)
+  order_is_kept(inner.east, outer.east)
+  order_is_kept(outer.south, inner.south)
+  order_is_kept(inner.south, inner.north)
+  order_is_kept(inner.north, outer.north)
+}
+
+// A ring ends where it starts, so it crosses both rays an odd number of times, or neither.
+proof fn ring_is_settled(ring: Ring, outer: Bounds, inner: Bounds) {
+  require are_nested(outer, inner), ring.scanned(outer) != :partial
+  claim ring.scanned(inner) == ring.scanned(outer)
+
+  edges_between_rays(ring, outer, inner, ring.points.size - 1)
+}
+
+proof fn rings_are_settled(polygon: Polygon, outer: Bounds, inner: Bounds, count: Int) {
+  require are_nested(outer, inner),
+    polygon.scanned(outer) != :partial,
+    0 <= count <= polygon.rings.size
+  decreases count
+  claim every at in 0..count { polygon.rings[at].scanned(inner) != :partial }
+  claim polygon.is_in_odd(inner, count) == polygon.is_in_odd(outer, count)
+
+  if count > 0 {
+    rings_are_settled(polygon, outer, inner, count - 1)
+    ring_is_settled(polygon.rings[count - 1], outer, inner)
+  }
+}
+
+pub proof fn answer_holds_inside(region: Region, outer: Bounds, inner: Bounds) {
+  require coming_round_is_exact(), outer.is_proper(), inner.has_area(), outer.contains(inner)
+  claim region.coverage(outer) == :partial or region.coverage(inner) == region.coverage(outer)
+
+  prove every polygon in region.polygons {
+    if polygon.scanned(outer) != :partial { polygon.scanned(inner) == polygon.scanned(outer) }
+  } by {
+    rings_are_settled(polygon, outer, inner, polygon.rings.size)
+  }
+}
