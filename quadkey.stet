@@ -27,3 +27,4 @@ part proofs/order
 part proofs/walking
 part proofs/skipping
 part proofs/nesting
+part proofs/slivers
