@@ -21,7 +21,7 @@ fn main() {
 }
 ```
 
-demo/main.stet has a coverage test that consults a stored outline.
+For a country, use a [region](#regions), as demo/main.stet does.
 
 ## Tiles and bounds
 | Call | What it gives |
@@ -54,6 +54,42 @@ The test can read stored outlines, from memory, files or a port's `readonly` ope
 
 If your test isn't sure, have it answer `:partial`. It's asked about the large tiles above `shallowest` too, and an `:empty` there loses all that's below.
 
+## Regions
+A region is made once and never changes, and any number of walks can use its test.
+
+```stet
+import io
+import local/quadkey { Pyramid, Region }
+
+fn main() {
+  fiji = Region.from_geojson(io.read("fiji.geojson"))
+  for tile in Pyramid { shallowest: 3, deepest: 3 }.tiles(bounds => fiji.coverage(bounds)) {
+    Console.print(tile.quadkey())  // 200 and 311, one on each side of longitude 180.
+  }
+}
+```
+
+| Call | What it gives |
+|-|-|
+| `Region.from_polygons(polygons)` | A polygon is a list of rings, and a ring is a list of `(longitude, latitude)` points. A ring may run either way round, and needn't repeat its first point. |
+| `Region.from_geojson(text)` | The text, or its bytes, is a Polygon or MultiPolygon, or a Feature, FeatureCollection or GeometryCollection of them. Altitudes, other members and features with null geometry are ignored. |
+| `Region.from_sides(west, south, east, north)` | A box. If west is more than east, it's two, one on each side of longitude 180. |
+| `region.coverage(bounds)` | The region's coverage test. |
+
+Edges are straight in degrees, so one from 179 to -179 crosses the prime meridian. To cross longitude 180, go from 179 to 181. A ring's longitudes may run from -360 to 360, and what lies past ±180 comes round on the other side, as a polygon of its own.
+
+The test is exact for the numbers that you give, with no tolerance:
+- A polygon says partial if one of its edges passes through the inside of the bounds. Running along a side, or touching a side or a corner, doesn't count.
+- Otherwise it says full if a ray from in there crosses its edges an odd number of times, and empty if not. So an inner ring is a hole, and a ring may cross itself.
+- The region says full if any one polygon does, else partial if any does, else empty. A tile that polygons only cover together is partial.
+
+Making a region fails with a `BadRegion` on a number that's out of range or not finite, a ring with fewer than three different points, a polygon with no rings, a region with no polygons, sides with no area, GeoJSON's points and lines, and text that isn't GeoJSON. Its `path` says where, counting from 0, and a slip in JSON's syntax gets a line and a column.
+
+    polygons[1][0][2]: latitude 91 isn't from -90 to 90
+    features[7].geometry.coordinates[0]: the ring has fewer than three different points
+
+The test skips the parts of an outline that are far from the bounds. In an optimized build, making a coast of 200,000 points and walking it to zoom 16 takes 0.1 s, and 10,000 islands of 20 points take about 1 s. It's slower where thousands of long edges or nested rings surround the same tiles.
+
 ## What's proved
 These hold for every tile at every zoom. The laws that relate several calls are in proved.stet.
 - A tile's quadkey is as long as its zoom, interleaves the bits of its column and row, and leads back to the same tile. So do its coordinates.
@@ -78,20 +114,34 @@ These are for every test that works out its answer from the bounds and the value
 
 `stet prove` says that some claims are "only for the closures and arguments that this program passes". That's about the demo and the scripts, which each have them proved again for their own tests. `stet prove proved.stet` proves them for every test, and has no such line.
 
+### About regions
+- `from_polygons` and `from_sides` refuse exactly the input that's listed above.
+- Skipping never changes an answer. The test says what it would if it tried every edge of every ring that the region holds.
+- Which side of an edge a corner is on is worked out with no rounding, however close it is.
+
+The next two suppose that subtracting 360 from a longitude of 180 to 360 doesn't round, and that any smaller one ends up past -180. The prover can't follow that, so quadkey.tests tries it.
+- Bounds that have any point of the region's outline inside them are never empty.
+- If some bounds are empty or full, so are all bounds inside them, however thin.
+
 ### If every row has some height
 The prover can't follow rounding through sinh and atan. So these suppose that each row of zoom 31 has its south below its north, which test/every_row.sh checks for all 2^31 rows, on the machine that runs it.
 - Every tile has some area and is inside its parent, so the parallel that cuts a parent is strictly inside it.
 - `box.coverage` never contradicts itself, so the promise above applies to it.
 - `tiles` with that test lists exactly the pyramid's tiles that share some area with the box.
+- `region.coverage` never contradicts itself either, so `tiles` with that test lists exactly the tiles that it would accept if it were asked about each alone. This also supposes the fact about 360 above.
 
 ## What's only tested
 - That a tile's degrees are Web Mercator's. They're compared with the textbook formulas.
 - That `enclosing` leads from a tile's bounds back to that tile.
 - That your test is asked about no tile twice, unless it failed there. tests/asking.tests compares its questions with a plain recursion's, at any zoom.
 - That a test which edits what it captures, writes a file or changes a port doesn't compile. test/misuse.sh tries each.
+- That a region holds just the rings that you gave it, with their copies past ±180, and that its answers as a whole follow the three rules above. tests/model.tests compares them with a slow model in exact fractions, mostly on or within a float of a corner or a side.
+- That a region that's one rectangle within ±180 answers just as that box does.
+- That a float is split rightly into the whole numbers that the proofs of regions are about.
+- How GeoJSON is read, and which texts are refused.
 - What the refusals say.
-- The example above, and those two `must` lines, which test/importer.sh tries from another project.
-- Large walks. test/large_walk.stet counts 228 million tiles, at a few nanoseconds each in an optimized build.
+- The examples above, and those two `must` lines, which test/importer.sh and test/region_importer.sh try from another project.
+- Large walks. test/large_walk.stet counts 228 million tiles, at a few nanoseconds each in an optimized build. test/large_region.stet walks the coast and the islands.
 
 ## What's checked at run time
 A `Zoom` outside 0 to 31, or a pyramid whose `shallowest` is more than its `deepest`, panics in the code that makes it.

@@ -9,8 +9,8 @@ cd "$project"
 cp "$package/package.stet" .
 stet add "$package" local/quadkey
 
-# README.md's example prints what its comments say.
-sed -n '/^```stet$/,/^```$/p' "$package/README.md" | grep -v '^```' > main.stet
+# README.md's first example prints what its comments say.
+sed -n '/^## /q; /^```stet$/,/^```$/p' "$package/README.md" | grep -v '^```' > main.stet
 stet run main.stet > printed
 head -n 4 printed > first
 diff - first <<'END'

@@ -9,6 +9,13 @@ cd "$project"
 cp "$package/package.stet" .
 stet add "$package" local/quadkey
 
+# README.md's example of a region prints what its comment says.
+sed -n '/^## Regions$/,$p' "$package/README.md" | sed -n '/^```stet$/,/^```$/p' | grep -v '^```' \
+  > main.stet
+echo '{"type":"Polygon","coordinates":[[[177,-19],[182,-19],[182,-16],[177,-16]]]}' > fiji.geojson
+stet run main.stet > printed
+printf '200\n311\n' | diff - printed
+
 # A program that mustn't panic or loop forever can make a region in each way, and walk it.
 cat > main.stet <<'END'
 must not panic
