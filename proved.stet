@@ -177,7 +177,6 @@ pub proof fn region_is_consistent(region: Region) {
   } by {
     if tile.parent() is some(parent) {
       every_tile_has_area(tile)
-      every_tile_has_area(parent)
       tile_is_inside_its_parent(tile)
       quadkey.answer_holds_inside(region, parent.bounds(), tile.bounds())
     }

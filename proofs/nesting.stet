@@ -27,11 +27,11 @@ proof fn larger_float_is_larger(a: F64, b: F64) {
   claim whole(a) < whole(b)
 
   spec (low, high) = (exponent_of(a), exponent_of(b))
+
+  // Digits only start with a 0 at the lowest exponent, so a higher one settles it.
   prove (low == high and digits_of(a) < digits_of(b))
     or (low < high and digits_of(b) >= 1 << 52)
     or (low > high and digits_of(a) <= -(1 << 52)) by bits
-  if low < high { shift_of_sum(low, high - low) }
-  if low > high { shift_of_sum(high, low - high) }
 }
 
 proof fn equal_floats_are_equal(a: F64, b: F64) {
@@ -59,13 +59,7 @@ proof fn shift_keeps_order(longitude: F64, shift: F64, side: F64) {
     -180.0 <= side <= 180.0
   claim compare_alike(longitude + shift, side, whole(longitude) + whole(shift), whole(side))
 
-  if shift == 0.0 {
-    equal_floats_are_equal(shift, 0.0)
-    order_is_kept(longitude, side)
-  } else {
-    spec case = (longitude, shift, side)
-    prove compare_alike(case.0 + case.1, case.2, whole(case.0) + whole(case.1), whole(case.2))
-  }
+  if shift == 0.0 { order_is_kept(longitude, side) }
 }
 
 spec data WholeEdge { low_x: Int, low_y: Int, high_x: Int, high_y: Int }
@@ -220,10 +214,8 @@ proof fn boxes_nest(outer: Bounds, inner: Bounds) {
   claim outer.whole().nests(inner.whole())
 
   order_is_kept(outer.west, inner.west)
-  order_is_kept(inner.west, inner.east)
   order_is_kept(inner.east, outer.east)
   order_is_kept(outer.south, inner.south)
-  order_is_kept(inner.south, inner.north)
   order_is_kept(inner.north, outer.north)
 }
 

@@ -35,7 +35,6 @@ internal proof fn outline_is_never_lost(
   order_is_kept(edge.low.1, edge.high.1)
   point_inside_splits_corners(edge.whole(), bounds.whole(), low, high)
   prove outline.scanned(bounds) == :partial
-  prove region.polygons[polygon].scanned(bounds) == :partial
 }
 
 proof fn point_inside_splits_corners(edge: WholeEdge, box: WholeBox, low: Int, high: Int) {
@@ -48,8 +47,14 @@ proof fn point_inside_splits_corners(edge: WholeEdge, box: WholeBox, low: Int, h
   width = edge.high_x - edge.low_x
   height = edge.high_y - edge.low_y
   prove total > 0
+
+  // The point is in the edge's own box, so that overlaps this one.
   prove total * edge.low_y <= y <= total * edge.high_y
   prove total * min(edge.low_x, edge.high_x) <= x <= total * max(edge.low_x, edge.high_x)
+  prove edge.low_y < box.north and box.south < edge.high_y
+  prove min(edge.low_x, edge.high_x) < box.east and box.west < max(edge.low_x, edge.high_x)
+
+  // Measured from the point, which is on the line, one corner is to its left and one to its right.
   left_y = if width > 0 { box.north } else { box.south }
   right_y = if width > 0 { box.south } else { box.north }
   prove total * edge.leftmost(box) == width * (total * left_y - y) - height * (total * box.west - x)
@@ -57,6 +62,4 @@ proof fn point_inside_splits_corners(edge: WholeEdge, box: WholeBox, low: Int, h
     == width * (total * right_y - y) - height * (total * box.east - x)
   prove total * edge.rightmost(box) < 0 < total * edge.leftmost(box)
   prove edge.rightmost(box) < 0 < edge.leftmost(box)
-  prove edge.low_y < box.north and box.south < edge.high_y
-  prove min(edge.low_x, edge.high_x) < box.east and box.west < max(edge.low_x, edge.high_x)
 }

@@ -10,7 +10,6 @@ type Product { digits: i128, exponent: Int }
 fn Product.new(a: F64, b: F64) -> Product {
   claim result.value() == whole(a) * whole(b)
 
-  proof shift_of_sum(exponent_of(a), exponent_of(b))
   Product {
     digits: i128(digits_of(a)) * i128(digits_of(b)),
     exponent: exponent_of(a) + exponent_of(b),
@@ -86,8 +85,6 @@ proof fn drop_bits(total: Int, kept: Int, dropped: Int, exponent: Int, count: In
   claim total * (1 << exponent) == kept * (1 << (exponent + count)) + remainder * (1 << exponent)
   claim 0 <= dropped + remainder * (1 << exponent) < 1 << (exponent + count)
   claim (remainder * (1 << exponent) > 0) == (remainder > 0)
-
-  shift_of_sum(exponent, count)
 }
 
 spec fn Product.value(self) -> Int { @digits * (1 << @exponent) }

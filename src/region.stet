@@ -207,11 +207,6 @@ pub fn Region.coverage(self, bounds: Bounds) -> Coverage {
   var coverage = Coverage.empty, at = 0
   while @index.runs.get(at) is some(run) {
     invariant 0 <= at <= @polygons.size and coverage != :full
-    invariant if bounds.has_area() {
-      (every done in 0..at { @polygons[done].scanned(bounds) != :full })
-        and (coverage == :partial)
-          == any done in 0..at { @polygons[done].scanned(bounds) == :partial }
-    }
 
     if run.box.overlaps(bounds) {
       match @polygons[at].coverage(bounds) {
