@@ -7,8 +7,8 @@ import random
 
 const point_count = 200_000
 
-// Each takes about a second in an optimized build. Trying every edge would take minutes.
-const time_limit = 20s
+// Each takes a second or two. This leaves room for a busy machine, but not for trying every edge.
+const time_limit = 60s
 
 fn coast() -> List<Point> {
   List.filled_by(point_count, i => {

@@ -14,6 +14,14 @@ test "what lies past longitude 180 comes round on the other side" {
   }
 }
 
+test "one float past longitude 180 is enough to come round, in either direction" {
+  past = (180.0).nextafter(360.0)
+  expect walked(Region.from_polygons([[rectangle(170.0, 1.0, past, 2.0)]]), 1, 1)
+    == "0 partial, 1 partial"
+  expect walked(Region.from_polygons([[rectangle(-past, 1.0, -170.0, 2.0)]]), 1, 1)
+    == "0 partial, 1 partial"
+}
+
 test "an edge from 179 to -179 crosses the prime meridian" {
   region = Region.from_polygons([[rectangle(179.0, 0.0, -179.0, 10.0)]])
   expect region.coverage(Bounds(-1.0, 1.0, 1.0, 2.0)) == :full
