@@ -8,7 +8,7 @@ There are none.
 2. A name that's off the map is refused, and never taken for some other tile.
 3. Every tile is one of its parent's four children, and their bounds cover the parent's with no gap or overlap.
 4. A point on the map is in the tile that's found for it, even on an edge of the world.
-5. If the test never contradicts its answer for a parent, a walk gives exactly the tiles that the test accepts.
+5. If the test never contradicts its answer for a parent, a walk gives exactly the tiles that the test accepts, or those of them that come after its saved tile.
 6. A walk gives its tiles in quadkey order, and none twice.
 7. The test is never asked about a tile below one that it called empty or full, and it can't change what it reads.
 8. A box's own test never contradicts itself. It calls a tile full exactly when the box has all of it, and empty exactly when they share no area, with no tolerance at the edges.
@@ -16,9 +16,12 @@ There are none.
 10. No tile that shares area with a region is left out, however thin the sliver, and no tile is full unless the region has all of it. That's decided exactly for the numbers given, even past longitude 180.
 11. A region that's one rectangle within ±180 answers just as that box does.
 12. A region never changes. Bad input for one is refused, with what's wrong and where, and never panics.
+13. However often a job stops and goes on after its last tile, its parts together are just the tiles of one unbroken walk, with none lost and none twice. That's so even if the test contradicts itself.
+14. A walk that goes on after a tile gives just the unbroken walk's tiles that come after it in quadkey order, with the same answers. Any tile will do, and the time that it takes to begin doesn't depend on how many are done.
 
 ## Other rules
 - A walk never asks about the tiles above its `root`, and doesn't list them.
+- A walk that goes on asks the test again on its way down from the `root` to the saved tile, even if no tiles turn out to be left. If the test fails there, the walk fails as it would at any tile.
 - A pyramid whose `root` is deeper than its `deepest` has no tiles.
 - Making a pyramid whose `shallowest` is more than its `deepest`, or passing a `Zoom` outside 0 to 31, is the caller's bug, and panics. `Zoom.of(n)` tests a number from outside.
 - A quadkey is read exactly as it's given, so one with spaces around it is refused.
