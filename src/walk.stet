@@ -15,18 +15,24 @@ pub fn Pyramid.has(self, tile: Tile) -> Bool {
 }
 
 // Lists the tiles that the test accepts, in quadkey order. If they may not fit in memory, use
-// `walk`.
-pub fn Pyramid.tiles<E>(self, test: readonly fn(Bounds) -> Coverage fails E) -> List<Tile> fails E {
+// `walk`, which also says what `after` does.
+pub fn Pyramid.tiles<E>(
+  self,
+  test: readonly fn(Bounds) -> Coverage fails E,
+  after: Tile? = none,
+) -> List<Tile> fails E {
   claim if succeeds {
     every i in 1..result.size { result[i - 1] < result[i] }
   }
 
   claim if succeeds {
-    every tile in result { @has(tile) }
+    every tile in result { @has(tile) and tile.is_after(after) }
   }
 
   claim if succeeds and is_consistent(test) {
-    every tile: Tile { result.has(tile) == (@has(tile) and accepts(test, tile)) }
+    every tile: Tile {
+      result.has(tile) == (@has(tile) and tile.is_after(after) and accepts(test, tile))
+    }
   }
 
   // The test isn't asked about anything below a tile that it calls empty or full.
@@ -34,13 +40,20 @@ pub fn Pyramid.tiles<E>(self, test: readonly fn(Bounds) -> Coverage fails E) -> 
   claim before ask(tile, _) { tile.zoom <= @deepest } except [test]
   claim never uses Tile.bounds except [ask, test]
 
-  var walk = @walk(), tiles = List<Tile>()
+  var walk = @walk(after), tiles = List<Tile>()
   while walk.next(test) is some((tile, _)) {
     invariant walk.came_down_by(test)
-    invariant every done in tiles { @has(done) and walk.has_passed(done) }
+    invariant every done in tiles {
+      @has(done) and done.is_after(after) and walk.has_passed(done)
+    }
+
     invariant if is_consistent(test) {
       every other: Tile {
-        tiles.has(other) == (@has(other) and accepts(test, other) and walk.has_passed(other))
+        tiles.has(other)
+          == (@has(other)
+            and other.is_after(after)
+            and accepts(test, other)
+            and walk.has_passed(other))
       }
     }
 
@@ -57,6 +70,8 @@ pub type Walk {
   cursor: Cursor,
   // The latest tile that the test called full.
   last_full: Tile?,
+  // The tile that the walk goes on after, until the cursor has passed it.
+  saved: Tile?,
 }
 
 // Where a walk is. Its claim holds whatever the test does, so long as none of its methods is given
@@ -70,14 +85,21 @@ type Cursor {
     @pyramid.root.contains(tile) and tile.zoom <= @pyramid.deepest
   }
 
-pub fn Pyramid.walk(self) -> Walk {
-  claim result.cursor.pyramid == self and result.last_full is none
+// With `after`, the walk gives just the tiles that come after that one in quadkey order. It may be
+// any tile, whether or not the walk would give it.
+pub fn Pyramid.walk(self, after: Tile? = none) -> Walk {
+  claim result.cursor.pyramid == self and result.saved == after and result.last_full is none
   claim every tile: Tile {
-    if @has(tile) { not result.has_passed(tile) }
+    if @has(tile) { result.has_passed(tile) == not tile.is_after(after) }
   }
 
   position = if @root.zoom <= @deepest { some(@root) } else { none }
-  Walk { cursor: Cursor { pyramid: self, position }, last_full: none }
+  Walk { cursor: Cursor { pyramid: self, position }, last_full: none, saved: after }
+}
+
+// Whether this tile comes after the saved one. Every tile does if none was saved.
+fn Tile.is_after(self, saved: Tile?) -> Bool {
+  if saved is some(tile) { tile < self } else { true }
 }
 
 // Returns the next tile that's accepted, and whether it's partial or full. Pass the same test each
@@ -132,6 +154,7 @@ pub fn Walk.next<E>(edit self, test: readonly fn(Bounds) -> Coverage fails E) ->
   claim before ask(tile, _) { tile.zoom <= (old self).cursor.pyramid.deepest } except [test]
   claim never uses Tile.bounds except [ask, test]
 
+  if @saved is some(saved) { @catch_up(saved, test) }
   while @cursor.position is some(tile) {
     invariant if before.came_down_by(test) { @came_down_by(test) }
     invariant if before.agrees_with(test) { @agrees_with(test) }
@@ -160,6 +183,19 @@ pub fn Walk.next<E>(edit self, test: readonly fn(Bounds) -> Coverage fails E) ->
   }
 
   none
+}
+
+// Passes the saved tile and all that come before it, in at most four moves for each zoom. It has to
+// ask about the tiles on the way down, since an answer of empty or full there decides what follows.
+fn Walk.catch_up<E>(edit self, saved: Tile, test: readonly fn(Bounds) -> Coverage fails E) fails E {
+  while @cursor.position is some(tile) and tile <= saved {
+    decreases @distance_left()
+
+    goes_down = tile.contains(saved) and @coverage_of(tile, test) != :empty
+    @cursor.move_on(goes_down)
+  }
+
+  @saved = none
 }
 
 fn Walk.coverage_of<E>(
@@ -349,7 +385,9 @@ spec fn Walk.goes_below<E>(
   answer(test, tile) == :partial or (@last_full is some(full) and full.contains(tile))
 }
 
-pub spec fn Walk.has_passed(self, tile: Tile) -> Bool { @cursor.has_passed(tile) }
+pub spec fn Walk.has_passed(self, tile: Tile) -> Bool {
+  @cursor.has_passed(tile) or not tile.is_after(@saved)
+}
 
 spec fn Cursor.has_passed(self, tile: Tile) -> Bool {
   if @position is some(position) { tile < position } else { true }
