@@ -18,9 +18,9 @@ fn stored_coverage(bounds: Bounds) -> Coverage { Outlines.coverage(key_of(bounds
 
 data Outcome { asked: List<Text> = [], listed: List<(Text, Coverage)> = [] }
 
-fn walk_all(pyramid: Pyramid, answers: Map<Text, Coverage>) -> Outcome {
+fn walk_all(pyramid: Pyramid, answers: Map<Text, Coverage>, after: Tile? = none) -> Outcome {
   with Outlines = StoredAnswers { answers } {
-    var outcome = Outcome {}, walk = pyramid.walk()
+    var outcome = Outcome {}, walk = pyramid.walk(after)
     while walk.next(stored_coverage) is some((tile, coverage)) {
       outcome.listed.push((tile.quadkey(), coverage))
     }
@@ -30,10 +30,14 @@ fn walk_all(pyramid: Pyramid, answers: Map<Text, Coverage>) -> Outcome {
   }
 }
 
-fn asked_by_tiles(pyramid: Pyramid, answers: Map<Text, Coverage>) -> List<Text> {
+fn asked_by_tiles(
+  pyramid: Pyramid,
+  answers: Map<Text, Coverage>,
+  after: Tile? = none,
+) -> List<Text> {
   with Outlines = StoredAnswers { answers } {
     earlier = Outlines.coverage.calls.size  // The list has all the calls since the test began.
-    _ = pyramid.tiles(stored_coverage)
+    _ = pyramid.tiles(stored_coverage, after)
     Outlines.coverage.calls[earlier..].map(call => call.args.key)
   }
 }
@@ -67,27 +71,69 @@ type Depth = Int where 0 <= it <= 4
 // An answer for the tile that's some digits below the root.
 data Answer { depth: Depth, digits: u8, coverage: Coverage }
 
-test "a walk asks and lists what a plain recursion does, even if the test contradicts itself" (
-  root: Pick,
-  depths: (Depth, Depth),
-  given: List<Answer>,
-) {
-  key = root.tile().quadkey()
-  answers = Map.of(
-    given,
-    answer => (
-      "{key}{u64(answer.digits).to_radix(4, 4).last_bytes(answer.depth)}",
-      answer.coverage,
-    ),
-  )
-  pyramid = Pyramid {
-    shallowest: min(root.zoom + min(depths.0, depths.1), max_zoom),
-    deepest: min(root.zoom + max(depths.0, depths.1), max_zoom),
-    root: root.tile(),
-  }
+// A pyramid at any zoom, and a test that may contradict itself.
+data Job { root: Pick, depths: (Depth, Depth), given: List<Answer> }
 
-  var expected = Outcome {}
-  expected.visit(pyramid, answers, key, false)
-  expect walk_all(pyramid, answers) == expected
-  expect asked_by_tiles(pyramid, answers) == expected.asked
+fn Job.key_below(self, depth: Depth, digits: u8) -> Text {
+  "{@root.tile().quadkey()}{u64(digits).to_radix(4, 4).last_bytes(depth)}"
+}
+
+fn Job.answers(self) -> Map<Text, Coverage> {
+  Map.of(@given, answer => (@key_below(answer.depth, answer.digits), answer.coverage))
+}
+
+fn Job.pyramid(self) -> Pyramid {
+  Pyramid {
+    shallowest: min(@root.zoom + min(@depths.0, @depths.1), max_zoom),
+    deepest: min(@root.zoom + max(@depths.0, @depths.1), max_zoom),
+    root: @root.tile(),
+  }
+}
+
+fn Job.by_recursion(self) -> Outcome {
+  var outcome = Outcome {}
+  outcome.visit(@pyramid(), @answers(), @root.tile().quadkey(), false)
+  outcome
+}
+
+test "a walk asks and lists what a plain recursion does, even if the test contradicts itself" (
+  job: Job,
+) {
+  expected = job.by_recursion()
+  expect walk_all(job.pyramid(), job.answers()) == expected
+  expect asked_by_tiles(job.pyramid(), job.answers()) == expected.asked
+}
+
+test "going on lists the rest, and only asks again on the way down to the saved tile" (
+  job: Job,
+  below: (Depth, u8),
+  elsewhere: Pick,
+) {
+  inside = job.key_below(below.0, below.1)
+  above = job.root.tile().quadkey().first_bytes(elsewhere.zoom)
+  saved = each(inside.first_bytes(max_zoom), above, elsewhere.tile().quadkey()[..])
+  var expected = job.by_recursion()
+  expected.listed.retain(((key, _)) => key > saved)
+  expected.asked.retain(key => key > saved or saved.starts_with(key))
+
+  after = Tile.from_quadkey(saved)
+  expect walk_all(job.pyramid(), job.answers(), after) == expected
+  expect asked_by_tiles(job.pyramid(), job.answers(), after) == expected.asked
+}
+
+test "however often a job stops, its parts are one unbroken walk" (job: Job, part_sizes: List<u8>) {
+  with Outlines = StoredAnswers { answers: job.answers() } {
+    var saved: Tile? = none, done = List<(Text, Coverage)>()
+    for size in part_sizes {
+      var walk = job.pyramid().walk(after: saved)
+      for _ in 0..size {
+        (tile, coverage) = walk.next(stored_coverage) else break
+        done.push((tile.quadkey(), coverage))
+        saved = tile
+      }
+    }
+
+    last_part = walk_all(job.pyramid(), job.answers(), saved).listed
+    expect done + last_part == job.by_recursion().listed
+  }
 }

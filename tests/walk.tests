@@ -58,10 +58,11 @@ data ShallowPick { zoom: ShallowZoom, digits: u8 }
 
 fn ShallowPick.key(self) -> Text { u64(@digits).to_radix(4, 4).last_bytes(@zoom) }
 
-test "a walk matches asking about each tile alone" (
+test "a walk matches asking about each tile alone, from the start or after any tile" (
   parts: List<ShallowPick>,
   root: ShallowPick,
   zooms: (ShallowZoom, ShallowZoom),
+  saved: ShallowPick,
 ) {
   region = parts.map(part => part.key())
   shallowest = min(zooms.0, zooms.1)
@@ -77,7 +78,13 @@ test "a walk matches asking about each tile alone" (
 
   expected.sort_by(((key, _)) => key[..])
 
-  var walk = Pyramid { shallowest, deepest, root: Tile.from_quadkey(root.key()) }.walk()
+  var after: Tile? = none
+  if each(false, true) {
+    after = Tile.from_quadkey(saved.key())
+    expected.retain(((key, _)) => key > saved.key())
+  }
+
+  var walk = Pyramid { shallowest, deepest, root: Tile.from_quadkey(root.key()) }.walk(after)
   var found = List<(Text, Coverage)>()
   while walk.next(bounds => coverage_by_keys(region, key_of(bounds))) is some((tile, coverage)) {
     found.push((tile.quadkey(), coverage))
@@ -131,5 +138,17 @@ test "a test may read files, and a walk goes on from where one failed" with Fs =
   Fs.files["tile1"] = copy "partial".bytes
   expect walk.next(read_coverage) == (Tile(1, 1, 0), :partial)
   expect walk.next(read_coverage) == (Tile(1, 0, 1), :full)
+  expect walk.next(read_coverage) is none
+}
+
+test "a test that fails on the way down to the saved tile loses and repeats nothing"
+    with Fs = FakeDisk.new() {
+  var walk = Pyramid { deepest: 2 }.walk(after: Tile.from_quadkey("32"))
+  for (key, answer) in [("", "partial"), ("3", "full")] {
+    expect walk.next(read_coverage) fails io.Error { reason: :missing, .. }
+    Fs.files["tile{key}"] = copy answer.bytes
+  }
+
+  expect walk.next(read_coverage) == (Tile.from_quadkey("33"), :full)
   expect walk.next(read_coverage) is none
 }
