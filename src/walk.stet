@@ -188,9 +188,43 @@ pub fn Walk.next<E>(edit self, test: readonly fn(Bounds) -> Coverage fails E) ->
 // Passes the saved tile and all that come before it, in at most four moves for each zoom. It has to
 // ask about the tiles on the way down, since an answer of empty or full there decides what follows.
 fn Walk.catch_up<E>(edit self, saved: Tile, test: readonly fn(Bounds) -> Coverage fails E) fails E {
+  spec before = old self
+  claim @cursor.pyramid == before.cursor.pyramid and @distance_left() <= before.distance_left()
+  claim if before.agrees_with(test) { @agrees_with(test) }
+  claim if before.came_down_by(test) { @came_down_by(test) }
+  claim every tile: Tile {
+    if before.cursor.has_passed(tile) { @cursor.has_passed(tile) }
+  }
+
+  claim if succeeds {
+    @saved is none and @cursor.has_passed(saved)
+  } else {
+    @saved == before.saved and @cursor.position is some(tile) and answer(test, tile) is none
+  }
+
+  claim if is_consistent(test) and before.agrees_with(test) {
+    every tile: Tile {
+      if @cursor.pyramid.has(tile) and accepts(test, tile) and @cursor.has_passed(tile) {
+        before.cursor.has_passed(tile) or tile <= saved
+      }
+    }
+  }
+
   while @cursor.position is some(tile) and tile <= saved {
+    invariant if before.came_down_by(test) { @came_down_by(test) }
+    invariant if before.agrees_with(test) { @agrees_with(test) }
+    invariant if is_consistent(test) and before.agrees_with(test) {
+      every other: Tile {
+        if @cursor.pyramid.has(other) and accepts(test, other) and @cursor.has_passed(other) {
+          before.cursor.has_passed(other) or other <= saved
+        }
+      }
+    }
+
     decreases @distance_left()
 
+    proof contains_by_paths(tile)
+    proof answer_holds_below(test, tile)
     goes_down = tile.contains(saved) and @coverage_of(tile, test) != :empty
     @cursor.move_on(goes_down)
   }
@@ -203,7 +237,7 @@ fn Walk.coverage_of<E>(
   tile: Tile,
   test: readonly fn(Bounds) -> Coverage fails E,
 ) -> Coverage fails E {
-  claim @cursor == old @cursor
+  claim @cursor == old @cursor and @saved == old @saved
   claim if (old self).agrees_with(test) { @agrees_with(test) }
   claim if fails {
     answer(test, tile) is none
