@@ -8,29 +8,92 @@ proof fn first_child_is_next(tile: Tile, root: Tile) {
   claim tile.child(0).path == tile.path and root.contains(tile.child(0)) by bits
 }
 
-// A consistent test's answer of empty or full holds at every depth below the tile.
-proof fn answer_holds_below<E>(test: readonly fn(Bounds) -> Coverage fails E, top: Tile) {
+// A verdict of empty or full holds at every depth below the tile.
+proof fn verdict_holds_below<E>(
+  test: readonly fn(Bounds) -> Coverage fails E,
+  root: Tile,
+  top: Tile,
+) {
   claim every tile: Tile {
-    if is_consistent(test) and answer(test, top) is some(:empty | :full) and top.contains(tile) {
-      answer(test, tile) == answer(test, top)
+    if root.contains(top)
+        and verdict(test, root, top) is some(:empty | :full)
+        and top.contains(tile) {
+      verdict(test, root, tile) == verdict(test, root, top)
     }
   } by {
-    answer_holds_at(test, top, tile)
+    verdict_holds_at(test, root, top, tile)
   }
 }
 
-proof fn answer_holds_at<E>(test: readonly fn(Bounds) -> Coverage fails E, top: Tile, tile: Tile) {
-  require is_consistent(test), answer(test, top) is some(:empty | :full), top.contains(tile)
+proof fn verdict_holds_at<E>(
+  test: readonly fn(Bounds) -> Coverage fails E,
+  root: Tile,
+  top: Tile,
+  tile: Tile,
+) {
+  require root.contains(top), verdict(test, root, top) is some(:empty | :full), top.contains(tile)
   decreases tile.zoom
-  claim answer(test, tile) == answer(test, top)
+  claim verdict(test, root, tile) == verdict(test, root, top)
 
   if tile.zoom == top.zoom {
     prove tile == top by bits
   } else {
     parent = tile.ancestor(tile.zoom - 1)
-    prove tile.parent() == parent
     prove top.contains(parent) by bits
-    answer_holds_at(test, top, parent)
+    verdict_holds_at(test, root, top, parent)
+  }
+}
+
+// If the test never contradicts itself, each verdict is just its answer.
+proof fn consistent_answers_stand<E>(test: readonly fn(Bounds) -> Coverage fails E, root: Tile) {
+  claim every tile: Tile {
+    if is_consistent(test) { verdict(test, root, tile) == answer(test, tile) }
+  } by {
+    consistent_answer_stands(test, root, tile)
+  }
+}
+
+proof fn consistent_answer_stands<E>(
+  test: readonly fn(Bounds) -> Coverage fails E,
+  root: Tile,
+  tile: Tile,
+) {
+  require is_consistent(test)
+  decreases tile.zoom
+  claim verdict(test, root, tile) == answer(test, tile)
+
+  if tile.zoom > root.zoom {
+    parent = tile.ancestor(tile.zoom - 1)
+    prove tile.parent() == parent
+    consistent_answer_stands(test, root, parent)
+  }
+}
+
+// With any test, that's so for a tile that it reaches by answering partial all the way down.
+proof fn asked_answer_stands<E>(
+  test: readonly fn(Bounds) -> Coverage fails E,
+  root: Tile,
+  tile: Tile,
+) {
+  decreases tile.zoom
+  claim if needs_asking(test, root, tile) { verdict(test, root, tile) == answer(test, tile) }
+
+  if tile.zoom > root.zoom and needs_asking(test, root, tile) {
+    parent = tile.ancestor(tile.zoom - 1)
+    prove root.contains(parent) and parent.is_above(tile) by bits
+    what_is_inside_is_below(parent, tile)
+    prove needs_asking(test, root, parent)
+    asked_answer_stands(test, root, parent)
+  }
+}
+
+// What's above a tile is above all that's in it.
+proof fn what_is_inside_is_below(top: Tile, tile: Tile) {
+  require top.contains(tile)
+  claim every above: Tile {
+    if above.is_above(top) { above.is_above(tile) }
+  } by {
+    prove above.contains(tile) by bits
   }
 }
 

@@ -29,6 +29,12 @@ pub fn Pyramid.tiles<E>(
     every tile in result { @has(tile) and tile.is_after(after) }
   }
 
+  claim if succeeds {
+    every tile: Tile {
+      result.has(tile) == (@gives(test, tile) and tile.is_after(after))
+    }
+  }
+
   claim if succeeds and is_consistent(test) {
     every tile: Tile {
       result.has(tile) == (@has(tile) and tile.is_after(after) and accepts(test, tile))
@@ -42,19 +48,17 @@ pub fn Pyramid.tiles<E>(
 
   var walk = @walk(after), tiles = List<Tile>()
   while walk.next(test) is some((tile, _)) {
-    invariant walk.came_down_by(test)
+    invariant walk.came_down_by(test) and walk.agrees_with(test)
     invariant every done in tiles {
       @has(done) and done.is_after(after) and walk.has_passed(done)
     }
 
-    invariant if is_consistent(test) {
-      every other: Tile {
-        tiles.has(other)
-          == (@has(other)
-            and other.is_after(after)
-            and accepts(test, other)
-            and walk.has_passed(other))
-      }
+    invariant every other: Tile {
+      if @has(other) and not other.is_after(after) { walk.has_passed(other) }
+    }
+
+    invariant every other: Tile {
+      tiles.has(other) == (@gives(test, other) and other.is_after(after) and walk.has_passed(other))
     }
 
     decreases walk.distance_left()
@@ -62,6 +66,7 @@ pub fn Pyramid.tiles<E>(
     tiles.push(tile)
   }
 
+  proof consistent_answers_stand(test, @root)
   tiles
 }
 
@@ -97,11 +102,6 @@ pub fn Pyramid.walk(self, after: Tile? = none) -> Walk {
   Walk { cursor: Cursor { pyramid: self, position }, last_full: none, saved: after }
 }
 
-// Whether this tile comes after the saved one. Every tile does if none was saved.
-fn Tile.is_after(self, saved: Tile?) -> Bool {
-  if saved is some(tile) { tile < self } else { true }
-}
-
 // Returns the next tile that's accepted, and whether it's partial or full. Pass the same test each
 // time. It's asked about the root, and about the children of each tile that it calls partial, even
 // above `shallowest`. If it fails, the walk stays at that tile, and the next call asks again.
@@ -129,20 +129,25 @@ pub fn Walk.next<E>(edit self, test: readonly fn(Bounds) -> Coverage fails E) ->
   }
 
   // That tile is accepted, and no other that it passed is, even if it then failed.
-  spec is_sound = is_consistent(test) and before.agrees_with(test)
+  spec root = before.cursor.pyramid.root
+  spec is_sound = before.is_sound_for(test)
   claim if succeeds and is_sound and result is some((tile, coverage)) {
-    coverage != :empty and answer(test, tile) == coverage
+    coverage != :empty and verdict(test, root, tile) == coverage
   }
 
   claim if is_sound {
     every tile: Tile {
-      if @cursor.pyramid.has(tile)
-          and accepts(test, tile)
-          and @has_passed(tile)
-          and not before.has_passed(tile) {
+      if @cursor.pyramid.gives(test, tile) and @has_passed(tile) and not before.has_passed(tile) {
         succeeds and result is some((found, _)) and found == tile
       }
     }
+  }
+
+  // If the test never contradicts itself, each verdict is just its answer.
+  claim every tile: Tile {
+    if is_consistent(test) { verdict(test, root, tile) == answer(test, tile) }
+  } by {
+    consistent_answers_stand(test, root)
   }
 
   // The test isn't asked about anything below a tile that it calls empty or full.
@@ -161,23 +166,14 @@ pub fn Walk.next<E>(edit self, test: readonly fn(Bounds) -> Coverage fails E) ->
 
     invariant if is_sound {
       every other: Tile {
-        if @cursor.pyramid.has(other) and accepts(test, other) and @has_passed(other) {
-          before.has_passed(other)
-        }
+        if @cursor.pyramid.gives(test, other) and @has_passed(other) { before.has_passed(other) }
       }
     }
 
     decreases @distance_left()
 
     coverage = @coverage_of(tile, test)
-    prove if is_sound and coverage == :empty {
-      every other: Tile {
-        if tile.contains(other) { answer(test, other) == :empty }
-      }
-    } by {
-      answer_holds_below(test, tile)
-    }
-
+    proof verdict_holds_below(test, root, tile)
     @cursor.move_on(coverage != :empty)
     if coverage != :empty and tile.zoom >= @cursor.pyramid.shallowest { return (tile, coverage) }
   }
@@ -202,9 +198,9 @@ fn Walk.catch_up<E>(edit self, saved: Tile, test: readonly fn(Bounds) -> Coverag
     @saved == before.saved and @cursor.position is some(tile) and answer(test, tile) is none
   }
 
-  claim if is_consistent(test) and before.agrees_with(test) {
+  claim if before.is_sound_for(test) {
     every tile: Tile {
-      if @cursor.pyramid.has(tile) and accepts(test, tile) and @cursor.has_passed(tile) {
+      if @cursor.pyramid.gives(test, tile) and @cursor.has_passed(tile) {
         before.cursor.has_passed(tile) or tile <= saved
       }
     }
@@ -213,9 +209,9 @@ fn Walk.catch_up<E>(edit self, saved: Tile, test: readonly fn(Bounds) -> Coverag
   while @cursor.position is some(tile) and tile <= saved {
     invariant if before.came_down_by(test) { @came_down_by(test) }
     invariant if before.agrees_with(test) { @agrees_with(test) }
-    invariant if is_consistent(test) and before.agrees_with(test) {
+    invariant if before.is_sound_for(test) {
       every other: Tile {
-        if @cursor.pyramid.has(other) and accepts(test, other) and @cursor.has_passed(other) {
+        if @cursor.pyramid.gives(test, other) and @cursor.has_passed(other) {
           before.cursor.has_passed(other) or other <= saved
         }
       }
@@ -224,7 +220,7 @@ fn Walk.catch_up<E>(edit self, saved: Tile, test: readonly fn(Bounds) -> Coverag
     decreases @distance_left()
 
     proof contains_by_paths(tile)
-    proof answer_holds_below(test, tile)
+    proof verdict_holds_below(test, @cursor.pyramid.root, tile)
     goes_down = tile.contains(saved) and @coverage_of(tile, test) != :empty
     @cursor.move_on(goes_down)
   }
@@ -238,11 +234,12 @@ fn Walk.coverage_of<E>(
   test: readonly fn(Bounds) -> Coverage fails E,
 ) -> Coverage fails E {
   claim @cursor == old @cursor and @saved == old @saved
-  claim if (old self).agrees_with(test) { @agrees_with(test) }
+  spec root = (old @cursor).pyramid.root
+  claim if (old self).agrees_with(test) and @cursor.position == tile { @agrees_with(test) }
   claim if fails {
     answer(test, tile) is none
-  } else if is_consistent(test) and (old self).agrees_with(test) {
-    answer(test, tile) == result
+  } else if (old self).is_sound_for(test) and @cursor.position == tile {
+    verdict(test, root, tile) == result
   }
 
   claim if (old self).came_down_by(test) and @cursor.position == tile {
@@ -251,11 +248,15 @@ fn Walk.coverage_of<E>(
   }
 
   proof what_is_above_contains(tile)
+  proof consistent_answers_stand(test, root)
   if @last_full is some(full) and full.contains(tile) {
-    proof answer_holds_below(test, full)
+    proof asked_answer_stands(test, root, full)
+    proof verdict_holds_below(test, root, full)
+    proof what_is_inside_is_below(full, tile)
     return :full
   }
 
+  proof asked_answer_stands(test, root, tile)
   coverage = ask(tile, test)
   if coverage == :full { @last_full = tile }
   coverage
@@ -377,6 +378,29 @@ pub spec fn accepts<E>(test: readonly fn(Bounds) -> Coverage fails E, tile: Tile
   answer(test, tile) == :partial or answer(test, tile) == :full
 }
 
+// What a walk from the root takes a tile to be. That's the test's answer, unless it calls a tile on
+// the way down empty or full, and then the first such answer stands.
+pub spec fn verdict<E>(
+  test: readonly fn(Bounds) -> Coverage fails E,
+  root: Tile,
+  tile: Tile,
+) -> Coverage? {
+  decreases tile.zoom
+
+  if tile.zoom <= root.zoom { return answer(test, tile) }
+  above = verdict(test, root, tile.ancestor(tile.zoom - 1))
+  if above is some(:empty | :full) { above } else { answer(test, tile) }
+}
+
+// The tile is one of an unbroken walk's, whether or not the test contradicts itself.
+pub spec fn Pyramid.gives<E>(
+  self,
+  test: readonly fn(Bounds) -> Coverage fails E,
+  tile: Tile,
+) -> Bool {
+  @has(tile) and verdict(test, @root, tile) is some(:partial | :full)
+}
+
 // The test never contradicts itself: an empty tile's children are empty, and a full tile's are
 // full.
 pub spec fn is_consistent<E>(test: readonly fn(Bounds) -> Coverage fails E) -> Bool {
@@ -396,6 +420,11 @@ pub spec fn needs_asking<E>(
   root.contains(tile) and every above: Tile {
     if root.contains(above) and above.is_above(tile) { answer(test, above) == :partial }
   }
+}
+
+// Whether this tile comes after the saved one. Every tile does if none was saved.
+pub spec fn Tile.is_after(self, saved: Tile?) -> Bool {
+  if saved is some(tile) { tile < self } else { true }
 }
 
 spec fn Tile.is_above(self, other: Tile) -> Bool { @contains(other) and @zoom < other.zoom }
@@ -429,7 +458,13 @@ spec fn Cursor.has_passed(self, tile: Tile) -> Bool {
 
 // What the walk remembers is what this test says. That's so if it has had no other test.
 pub spec fn Walk.agrees_with<E>(self, test: readonly fn(Bounds) -> Coverage fails E) -> Bool {
-  if @last_full is some(full) { answer(test, full) == :full } else { true }
+  full = @last_full else return true
+  @cursor.pyramid.root.contains(full) and answer(test, full) == :full
+}
+
+// The walk can go on with this test. That's always so if it has had no other.
+pub spec fn Walk.is_sound_for<E>(self, test: readonly fn(Bounds) -> Coverage fails E) -> Bool {
+  @agrees_with(test) and (@came_down_by(test) or is_consistent(test))
 }
 
 // A number that each move makes smaller, which shows that a walk ends.
