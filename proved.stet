@@ -5,7 +5,7 @@ must be proved
 
 import ./quadkey {
   Bounds, Coverage, Pyramid, Region, Tile, accepts, answer, coming_round_is_exact, is_consistent,
-  max_zoom,
+  max_zoom, verdict,
 }
 
 // A tile's coordinates name it, and no other.
@@ -230,4 +230,73 @@ pub fn tiles_under_any_failing_test(
   }
 
   pyramid.tiles(test)
+}
+
+// A job that takes some tiles, stops, and goes on with nothing but its last tile, any number of
+// times. Its parts together are the unbroken walk, whether or not the test contradicts itself.
+pub fn job_in_parts(
+  pyramid: Pyramid,
+  test: readonly fn(Bounds) -> Coverage,
+  part_sizes: [Size],
+) -> List<Tile> {
+  claim if pyramid.tiles(test) returns unbroken { result == unbroken }
+
+  var done = List<Tile>()
+  for size in part_sizes {
+    invariant is_start_of_walk(pyramid, test, done)
+
+    var walk = pyramid.walk(after: done.last())
+    for _ in 0..size {
+      invariant is_start_of_walk(pyramid, test, done)
+      invariant walk.pyramid() == pyramid and walk.is_sound_for(test)
+      invariant every tile: Tile {
+        if pyramid.gives(test, tile) { walk.has_passed(tile) == not tile.is_after(done.last()) }
+      }
+
+      spec before = walk
+      (found, coverage) = walk.next(test) else break
+      prove verdict(test, pyramid.root, found) == coverage
+      prove pyramid.gives(test, found) and found.is_after(done.last())
+      prove every tile: Tile {
+        if pyramid.gives(test, tile) {
+          walk.has_passed(tile) == (before.has_passed(tile) or tile == found)
+        }
+      }
+
+      prove every tile: Tile {
+        if pyramid.gives(test, tile) { walk.has_passed(tile) == (tile <= found) }
+      }
+
+      done.push(found)
+    }
+  }
+
+  all = done + pyramid.tiles(test, after: done.last())
+  prove every i in 1..all.size { all[i - 1] < all[i] }
+  prove every tile: Tile { all.has(tile) == pyramid.gives(test, tile) }
+  proof same_tiles_in_order(all, pyramid.tiles(test))
+  all
+}
+
+// The list is the unbroken walk, as far as its own last tile.
+spec fn is_start_of_walk(
+  pyramid: Pyramid,
+  test: readonly fn(Bounds) -> Coverage,
+  done: [Tile],
+) -> Bool {
+  (every i in 1..done.size { done[i - 1] < done[i] }) and every tile: Tile {
+    done.has(tile) == (pyramid.gives(test, tile) and not tile.is_after(done.last()))
+  }
+}
+
+proof fn same_tiles_in_order(a: [Tile], b: [Tile]) {
+  require every i in 1..a.size { a[i - 1] < a[i] }
+  require every i in 1..b.size { b[i - 1] < b[i] }
+  require every tile: Tile { a.has(tile) == b.has(tile) }
+  claim a == b
+
+  prove every tile in a { b.has(tile) }
+  prove every tile in b { a.has(tile) }
+
+  same_members_sorted(a, b, (x, y) => x < y)
 }

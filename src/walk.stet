@@ -143,9 +143,23 @@ pub fn Walk.next<E>(edit self, test: readonly fn(Bounds) -> Coverage fails E) ->
     }
   }
 
-  // If the test never contradicts itself, each verdict is just its answer.
-  claim every tile: Tile {
-    if is_consistent(test) { verdict(test, root, tile) == answer(test, tile) }
+  // If the test never contradicts itself, the same goes for its own answers.
+  spec answers_stand = is_consistent(test) and before.agrees_with(test)
+  claim if succeeds and answers_stand and result is some((tile, coverage)) {
+    answer(test, tile) == coverage
+  } by {
+    consistent_answers_stand(test, root)
+  }
+
+  claim if answers_stand {
+    every tile: Tile {
+      if @cursor.pyramid.has(tile)
+          and accepts(test, tile)
+          and @has_passed(tile)
+          and not before.has_passed(tile) {
+        succeeds and result is some((found, _)) and found == tile
+      }
+    }
   } by {
     consistent_answers_stand(test, root)
   }
@@ -447,6 +461,8 @@ spec fn Walk.goes_below<E>(
 ) -> Bool {
   answer(test, tile) == :partial or (@last_full is some(full) and full.contains(tile))
 }
+
+pub spec fn Walk.pyramid(self) -> Pyramid { @cursor.pyramid }
 
 pub spec fn Walk.has_passed(self, tile: Tile) -> Bool {
   @cursor.has_passed(tile) or not tile.is_after(@saved)
