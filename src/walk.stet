@@ -46,15 +46,21 @@ pub fn Pyramid.tiles<E>(
   claim before ask(tile, _) { tile.zoom <= @deepest } except [test]
   claim never uses Tile.bounds except [ask, test]
 
+  // Of the tiles that are done, it's only asked about the saved one and those above it.
+  claim before ask(tile, _) {
+    if after is some(saved) { saved < tile or tile.contains(saved) }
+  } except [test]
+
   var walk = @walk(after), tiles = List<Tile>()
   while walk.next(test) is some((tile, _)) {
     invariant walk.came_down_by(test) and walk.agrees_with(test)
+    invariant walk.saved is none or walk.saved == after
     invariant every done in tiles {
       @has(done) and done.is_after(after) and walk.has_passed(done)
     }
 
     invariant every other: Tile {
-      if @has(other) and not other.is_after(after) { walk.has_passed(other) }
+      if not other.is_after(after) { walk.has_passed(other) }
     }
 
     invariant every other: Tile {
@@ -109,6 +115,7 @@ pub fn Walk.next<E>(edit self, test: readonly fn(Bounds) -> Coverage fails E) ->
     fails E {
   spec before = old self
   claim @cursor.pyramid == before.cursor.pyramid
+  claim @saved is none or @saved == before.saved
   claim if before.agrees_with(test) { @agrees_with(test) }
 
   // It only moves forward, and the tile that it returns is one that this call passed.
@@ -172,6 +179,11 @@ pub fn Walk.next<E>(edit self, test: readonly fn(Bounds) -> Coverage fails E) ->
 
   claim before ask(tile, _) { tile.zoom <= (old self).cursor.pyramid.deepest } except [test]
   claim never uses Tile.bounds except [ask, test]
+
+  // Of the tiles that are done, it's only asked about the saved one and those above it.
+  claim before ask(tile, _) {
+    if (old self).has_passed(tile) { (old @saved) is some(saved) and tile.contains(saved) }
+  } except [test]
 
   if @saved is some(saved) { @catch_up(saved, test) }
   while @cursor.position is some(tile) {
