@@ -54,6 +54,34 @@ The test can read stored outlines, from memory, files or a port's `readonly` ope
 
 If your test isn't sure, have it answer `:partial`. It's asked about the large tiles above `shallowest` too, and an `:empty` there loses all that's below.
 
+## Going on after a saved tile
+`pyramid.walk(after: tile)` and `pyramid.tiles(test, after: tile)` give the rest of a job: the tiles whose quadkeys come after that one's. The tile is all that you have to save, and `after: none` starts at the beginning. This job stops after 50 tiles, and goes on each time that it's run.
+
+```stet
+import io
+import local/quadkey { Bounds, Pyramid, Tile }
+
+// An empty file isn't the same as no file, since the world's quadkey is empty.
+fn saved_tile() -> Tile? {
+  key = io.read_text("last_tile") catch io.Error { reason: :missing, .. } { return none }
+  Tile.from_quadkey(key)
+}
+
+fn main() {
+  paris = Bounds(2.22, 48.81, 2.47, 48.91)
+  var walk = Pyramid { shallowest: 10, deepest: 14 }.walk(after: saved_tile())
+  for _ in 0..50 {
+    (tile, _) = walk.next(bounds => paris.coverage(bounds)) else break
+    Console.print(tile.quadkey())  // Seed it here. Four runs print 50, 50, 37 and no tiles.
+    io.save("last_tile", tile.quadkey())  // Only save a tile once it's finished.
+  }
+}
+```
+
+Any tile will do, even one that the walk wouldn't give, since only its place in quadkey order counts. One that comes before all of the walk's tiles gives them all, and one that comes after them all gives none. So if the region or the zooms have grown, the new tiles that come before the saved one aren't given.
+
+Going on is immediate, however many tiles are done. Your test is only asked again on the way down from the root to the saved tile, which is at most 32 questions.
+
 ## Regions
 A region is made once and never changes, and any number of walks can use its test.
 
@@ -103,8 +131,11 @@ These hold for every tile at every zoom. The laws that relate several calls are 
 
 ### About walks
 - `tiles` lists only the pyramid's tiles, in the order of their quadkeys, and none twice.
-- If an empty tile's children are always empty, and a full tile's always full, `tiles` lists exactly the tiles that your test would accept if it were asked about each alone. If you pass that test to each call of `next`, each likewise gives an accepted tile with the test's answer for it, and skips no other.
+- If an empty tile's children are always empty, and a full tile's always full, `tiles` lists exactly the tiles that your test would accept if it were asked about each alone, or those of them that come after the saved tile. If you pass that test to each call of `next`, each likewise gives an accepted tile with the test's answer for it, and skips no other.
 - Your test is only asked about the root, and tiles that it reaches by answering partial all the way down. So it's never asked below an empty or full tile, even if it contradicts itself. Nor is it asked about a tile that's deeper than `deepest`.
+- Even if your test contradicts itself, going on after any tile gives exactly the unbroken walk's tiles that come after it, and `next` calls each partial or full as that walk does.
+- However often a job stops and goes on after its last tile, its parts together are the unbroken walk's list, with none lost and none twice. That's for a test that can't fail.
+- Of the tiles that are done, your test is only asked about the saved one and those above it.
 - A walk only fails if your test does, and `next` then stays at that tile.
 
 These are for every test that works out its answer from the bounds and the values that it captures, and uses no port. They stop in three places:
@@ -134,13 +165,14 @@ The prover can't follow rounding through sinh and atan. So these suppose that ea
 - That a tile's degrees are Web Mercator's. They're compared with the textbook formulas.
 - That `enclosing` leads from a tile's bounds back to that tile.
 - That your test is asked about no tile twice, unless it failed there. tests/asking.tests compares its questions with a plain recursion's, at any zoom.
+- That going on is immediate. tests/going_on.tests does it with all but two tiles of the world done.
 - That a test which edits what it captures, writes a file or changes a port doesn't compile. test/misuse.sh tries each.
 - That a region holds just the rings that you gave it, with their copies past ±180, and that its answers as a whole follow the three rules above. tests/model.tests compares them with a slow model in exact fractions, mostly on or within a float of a corner or a side.
 - That a region that's one rectangle within ±180 answers just as that box does.
 - That a float is split rightly into the whole numbers that the proofs of regions are about.
 - How GeoJSON is read, and which texts are refused.
 - What the refusals say.
-- The examples above, and those two `must` lines, which test/importer.sh and test/region_importer.sh try from another project.
+- The examples above, and those two `must` lines, which test/importer.sh, test/going_on.sh and test/region_importer.sh try from another project.
 - Large walks. test/large_walk.stet counts 228 million tiles, at a few nanoseconds each in an optimized build. test/large_region.stet walks the coast and the islands.
 
 ## What's checked at run time
