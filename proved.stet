@@ -243,25 +243,15 @@ pub fn job_in_parts(
 
   var done = List<Tile>()
   for size in part_sizes {
-    invariant is_start_of_walk(pyramid, test, done)
-
     var walk = pyramid.walk(after: done.last())
     for _ in 0..size {
       invariant is_start_of_walk(pyramid, test, done)
-      invariant walk.pyramid() == pyramid and walk.is_sound_for(test)
       invariant every tile: Tile {
         if pyramid.gives(test, tile) { walk.has_passed(tile) == not tile.is_after(done.last()) }
       }
 
-      spec before = walk
       (found, coverage) = walk.next(test) else break
       prove verdict(test, pyramid.root, found) == coverage
-      prove pyramid.gives(test, found) and found.is_after(done.last())
-      prove every tile: Tile {
-        if pyramid.gives(test, tile) {
-          walk.has_passed(tile) == (before.has_passed(tile) or tile == found)
-        }
-      }
 
       prove every tile: Tile {
         if pyramid.gives(test, tile) { walk.has_passed(tile) == (tile <= found) }
@@ -272,8 +262,6 @@ pub fn job_in_parts(
   }
 
   all = done + pyramid.tiles(test, after: done.last())
-  prove every i in 1..all.size { all[i - 1] < all[i] }
-  prove every tile: Tile { all.has(tile) == pyramid.gives(test, tile) }
   proof same_tiles_in_order(all, pyramid.tiles(test))
   all
 }
@@ -294,9 +282,6 @@ proof fn same_tiles_in_order(a: [Tile], b: [Tile]) {
   require every i in 1..b.size { b[i - 1] < b[i] }
   require every tile: Tile { a.has(tile) == b.has(tile) }
   claim a == b
-
-  prove every tile in a { b.has(tile) }
-  prove every tile in b { a.has(tile) }
 
   same_members_sorted(a, b, (x, y) => x < y)
 }

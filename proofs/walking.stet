@@ -39,7 +39,6 @@ proof fn verdict_holds_at<E>(
     prove tile == top by bits
   } else {
     parent = tile.ancestor(tile.zoom - 1)
-    prove top.contains(parent) by bits
     verdict_holds_at(test, root, top, parent)
   }
 }
@@ -64,7 +63,6 @@ proof fn consistent_answer_stands<E>(
 
   if tile.zoom > root.zoom {
     parent = tile.ancestor(tile.zoom - 1)
-    prove tile.parent() == parent
     consistent_answer_stands(test, root, parent)
   }
 }

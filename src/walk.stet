@@ -235,6 +235,8 @@ fn Walk.catch_up<E>(edit self, saved: Tile, test: readonly fn(Bounds) -> Coverag
   while @cursor.position is some(tile) and tile <= saved {
     invariant if before.came_down_by(test) { @came_down_by(test) }
     invariant if before.agrees_with(test) { @agrees_with(test) }
+
+    // Nothing that the walk still has to give is skipped.
     invariant if before.is_sound_for(test) {
       every other: Tile {
         if @cursor.pyramid.gives(test, other) and @cursor.has_passed(other) {
@@ -473,8 +475,6 @@ spec fn Walk.goes_below<E>(
 ) -> Bool {
   answer(test, tile) == :partial or (@last_full is some(full) and full.contains(tile))
 }
-
-pub spec fn Walk.pyramid(self) -> Pyramid { @cursor.pyramid }
 
 pub spec fn Walk.has_passed(self, tile: Tile) -> Bool {
   @cursor.has_passed(tile) or not tile.is_after(@saved)
