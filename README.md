@@ -120,46 +120,47 @@ The test skips the parts of an outline that are far from the bounds. In an optim
 
 ## What's proved
 These hold for every tile at every zoom. The laws that relate several calls are in proved.stet.
-- A tile's quadkey is as long as its zoom, interleaves the bits of its column and row, and leads back to the same tile. So do its coordinates.
+- A tile's quadkey is as long as its zoom, interleaves the bits of its column and row, and leads back to the same tile. Its zoom, column and row lead back to it too.
 - Coordinates and quadkeys are refused exactly when they name no tile.
 - Every tile but the world is one of its parent's four children.
 - The children's bounds are the parent's, cut along one meridian and one parallel. Sides that meet are the same float, as they are for any two neighbors. The meridian is strictly inside the parent.
 - `at_point` accepts exactly the points on the map, and the point is never beyond a side of the tile that it gives.
 - `enclosing` gives a tile that contains the box, and none of whose children does.
 - For boxes that have some area, as all do that `Bounds(…)` accepts: `contains` is true exactly when every point of the other box is in this one, and `overlaps` exactly when they share some area. `box.coverage` is full exactly in the first case, and empty exactly when they share none.
-- The package's own code never panics or loops forever, short of running out of memory. So your program can say `must not panic` and `must terminate`. For the second, begin a loop over `next` with `decreases walk.distance_left()`.
+- The package's own code never panics or loops forever, short of running out of memory or being given [a bad zoom](#whats-checked-at-run-time). So your program can say `must not panic` and `must terminate`. For the second, begin a loop over `next` with `decreases walk.distance_left()`.
 
 ### About walks
+These are proved for every test that works out its answer from the bounds and the values that it captures. They suppose that you keep to one test throughout a walk, and a job that stops and goes on is one walk.
 - `tiles` lists only the pyramid's tiles, in the order of their quadkeys, and none twice.
-- If an empty tile's children are always empty, and a full tile's always full, `tiles` lists exactly the tiles that your test would accept if it were asked about each alone, or those of them that come after the saved tile. If you pass that test to each call of `next`, each likewise gives an accepted tile with the test's answer for it, and skips no other.
+- A test never contradicts itself if an empty tile's children are always empty, and a full tile's always full. With such a test, `tiles` lists exactly the tiles that it would accept if it were asked about each alone, or those of them that come after the saved tile. `next` gives the same tiles, each with the test's answer for it.
 - Your test is only asked about the root, and tiles that it reaches by answering partial all the way down. So it's never asked below an empty or full tile, even if it contradicts itself. Nor is it asked about a tile that's deeper than `deepest`.
 - Even if your test contradicts itself, going on after any tile gives exactly the unbroken walk's tiles that come after it, and `next` calls each partial or full as that walk does.
-- However often a job stops and goes on after its last tile, its parts together are the unbroken walk's list, with none lost and none twice. That's for a test that can't fail.
+- However often a job stops and goes on after its last tile, its parts together are the unbroken walk's list, with none lost and none twice. That's proved for a job that keeps the same pyramid, and whose test can't fail.
 - Of the tiles that are done, your test is only asked about the saved one and those above it.
 - A walk only fails if your test does, and `next` then stays at that tile.
 
-These are for every test that works out its answer from the bounds and the values that it captures, and uses no port. They stop in three places:
+The proofs stop in three places:
 - A test that reads files, logs or uses any other port is only tested. It has to give the same answers throughout the walk.
-- They're proved for tests that can't fail, and for tests that fail with one sample type. The walk never looks inside a failure. To have them proved for your own type, put a claim on your function that calls the walk.
-- The proof of what's asked is about the one function that calls your test. The compiler checks that nothing else in a walk calls `tile.bounds()`. That the function passes on just that tile's bounds, once, is only tested.
+- For a test that can fail, they're proved with one sample type of failure. The walk never looks inside a failure, so your type should make no difference. To prove the second rule for your type, copy `tiles_under_any_failing_test` from proved.stet. The same doesn't yet work for the fourth, where the prover gives up.
+- It's proved which tiles the walk chooses to ask about. That your test then gets just that tile's bounds, once, is only tested.
 
-`stet prove` says that some claims are "only for the closures and arguments that this program passes". That's about the demo and the scripts, which each have them proved again for their own tests. `stet prove proved.stet` proves them for every test, and has no such line.
+`stet prove` says that some claims are "only for the closures and arguments that this program passes". That line is about the demo and the scripts, and doesn't limit the rules above. `stet prove proved.stet` proves them for every test, and has no such line.
 
 ### About regions
-- `from_polygons` and `from_sides` refuse exactly the input that's listed above.
-- Skipping never changes an answer. The test says what it would if it tried every edge of every ring that the region holds.
-- Which side of an edge a corner is on is worked out with no rounding, however close it is.
+A region should leave out no tile that shares area with it, and call no tile full unless it has all of it. Only the parts of that below are proved. They're about the rings that a region holds. That those are the rings that you gave it, and that inside is rightly told from outside, is only tested.
+- `from_polygons` and `from_sides` refuse exactly the input that's listed under [Regions](#regions).
+- Skipping the far parts of an outline never changes an answer. The test says what it would if it tried every edge.
+- Which side of an edge a tile's corner is on is worked out with no rounding, however close it is.
 
-The next two suppose that subtracting 360 from a longitude of 180 to 360 doesn't round, and that any smaller one ends up past -180. The prover can't follow that, so quadkey.tests tries it.
+The next two suppose that bringing a longitude round from past ±180 never rounds it in a way that matters. The prover can't follow that, so quadkey.tests tries it on samples.
 - Bounds that have any point of the region's outline inside them are never empty.
-- If some bounds are empty or full, so are all bounds inside them, however thin.
+- If some bounds are empty, so are all bounds inside them, however thin. The same goes for full.
 
 ### If every row has some height
 The prover can't follow rounding through sinh and atan. So these suppose that each row of zoom 31 has its south below its north, which test/every_row.sh checks for all 2^31 rows, on the machine that runs it.
 - Every tile has some area and is inside its parent, so the parallel that cuts a parent is strictly inside it.
-- `box.coverage` never contradicts itself, so the promise above applies to it.
-- `tiles` with that test lists exactly the pyramid's tiles that share some area with the box.
-- `region.coverage` never contradicts itself either, so `tiles` with that test lists exactly the tiles that it would accept if it were asked about each alone. This also supposes the fact about 360 above.
+- `box.coverage` never contradicts itself, and `tiles` with that test lists exactly the pyramid's tiles that share some area with the box.
+- `region.coverage` never contradicts itself either, so `tiles` with that test lists exactly the tiles that it would accept if it were asked about each alone. This also supposes the fact about longitudes past ±180.
 
 ## What's only tested
 - That a tile's degrees are Web Mercator's. They're compared with the textbook formulas.
@@ -167,9 +168,9 @@ The prover can't follow rounding through sinh and atan. So these suppose that ea
 - That your test is asked about no tile twice, unless it failed there. tests/asking.tests compares its questions with a plain recursion's, at any zoom.
 - That going on is immediate. tests/going_on.tests does it with all but two tiles of the world done.
 - That a test which edits what it captures, writes a file or changes a port doesn't compile. test/misuse.sh tries each.
-- That a region holds just the rings that you gave it, with their copies past ±180, and that its answers as a whole follow the three rules above. tests/model.tests compares them with a slow model in exact fractions, mostly on or within a float of a corner or a side.
+- That a region holds just the rings that you gave it, with their copies past ±180, and that its answers as a whole follow the three rules under [Regions](#regions). tests/model.tests compares them with a slow model in exact fractions, mostly on or within a float of a corner or a side.
 - That a region that's one rectangle within ±180 answers just as that box does.
-- That a float is split rightly into the whole numbers that the proofs of regions are about.
+- That each float is rightly turned into a whole number. A region's arithmetic is done on those, and its proofs start from them.
 - How GeoJSON is read, and which texts are refused.
 - What the refusals say.
 - The examples above, and those two `must` lines, which test/importer.sh, test/going_on.sh and test/region_importer.sh try from another project.
