@@ -58,14 +58,11 @@ fn straddles_ray(from: F64, to: F64, bounds: Bounds) -> Bool {
 // Returns 1 if the point is to the left of the edge's line, -1 if it's to the right, and 0 if it's
 // on it.
 fn Edge.side_of(self, point: Point) -> Int {
-  spec width = whole(@high.0) - whole(@low.0)
-  spec height = whole(@high.1) - whole(@low.1)
-  spec across = whole(point.0) - (whole(@low.0) + whole(@shift))
-  spec up = whole(point.1) - whole(@low.1)
-  claim result == sign(width * up - height * across)
+  claim result == sign(@cross_product(point))
 
-  // This is the cross product of the edge and the way from its low end to the point, multiplied
-  // out.
+  if @rough_side_of(point) is some(side) { return side }
+
+  // This is the cross product, multiplied out.
   sign_of_sum([
     Product(@low.0, @high.1),
     Product(@high.0, @low.1).negated(),
@@ -76,4 +73,36 @@ fn Edge.side_of(self, point: Point) -> Int {
     Product(@shift, @high.1),
     Product(@shift, @low.1).negated(),
   ])
+}
+
+// Of the edge, and the way from its low end to the point.
+spec fn Edge.cross_product(self, point: Point) -> Int {
+  width = whole(@high.0) - whole(@low.0)
+  height = whole(@high.1) - whole(@low.1)
+  across = whole(point.0) - (whole(@low.0) + whole(@shift))
+  up = whole(point.1) - whole(@low.1)
+  width * up - height * across
+}
+
+// Works with rounded numbers, which is several times quicker. It gives none if the point is so near
+// the line that the rounding could matter.
+inline fn Edge.rough_side_of(self, point: Point) -> Int? {
+  claim if result is some(side) { side == sign(@cross_product(point)) }
+
+  (low_x, low_y) = (try rough(@low.0), try rough(@low.1))
+  width = (try rough(@high.0)) - low_x
+  height = (try rough(@high.1)) - low_y
+  across = (try rough(point.0)) - low_x - (try rough(@shift))
+  up = (try rough(point.1)) - low_y
+  proof rough_product(width, up, whole(@high.0) - whole(@low.0), whole(point.1) - whole(@low.1))
+  proof rough_product(
+    height,
+    across,
+    whole(@high.1) - whole(@low.1),
+    whole(point.0) - (whole(@low.0) + whole(@shift)),
+  )
+
+  product = i128(width) * i128(up) - i128(height) * i128(across)
+  error: Int = 2 * (width.abs() + height.abs() + across.abs() + up.abs()) + 8
+  if product > error { 1 } else if product < -error { -1 } else { none }
 }

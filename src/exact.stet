@@ -34,6 +34,39 @@ fn digits_of(number: F64) -> Int {
 
 fn exponent_of(number: F64) -> Int { max(Int((number.bits() >> 52) & 0x7ff) - 1, 0) }
 
+// The number in units of 2^-44, rounded down, or none if it's 512 or more from 0.
+inline fn rough(number: F64) -> Int? {
+  claim if result is some(units) {
+    -(1 << 53) <= units < 1 << 53 and 0 <= whole(number) - units * rough_unit() < rough_unit()
+  }
+
+  count = 1030 - exponent_of(number)
+  if count < 0 { return none }
+  units = digits_of(number) >> min(count, 63)
+  proof if count > 63 { shift_of_sum(63, count - 63) }
+  proof drop_bits(digits_of(number), units, 0, exponent_of(number), count)
+  units
+}
+
+spec fn rough_unit() -> Int { 1 << 1030 }
+
+// How far out a product can be, if each factor is out by at most two units.
+proof fn rough_product(a: Int, b: Int, exact_a: Int, exact_b: Int) {
+  spec unit = rough_unit()
+
+  require (exact_a - a * unit).abs() <= 2 * unit, (exact_b - b * unit).abs() <= 2 * unit
+
+  claim (exact_a * exact_b - a * b * unit * unit).abs()
+    <= (2 * (a.abs() + b.abs()) + 4) * unit * unit
+
+  (error_a, error_b) = (exact_a - a * unit, exact_b - b * unit)
+  prove (a * error_b).abs() <= 2 * a.abs() * unit
+  prove (b * error_a).abs() <= 2 * b.abs() * unit
+  prove (error_a * error_b).abs() <= 4 * unit * unit
+  prove exact_a * exact_b - a * b * unit * unit
+    == (a * error_b + b * error_a) * unit + error_a * error_b
+}
+
 // Returns -1, 0 or 1. It adds from the lowest exponent up, and drops the bits that no later product
 // can reach. Those are worth less than 1, so they only matter if the rest comes to 0.
 fn sign_of_sum(take products: [Product; 8]) -> Int {

@@ -41,7 +41,9 @@ pub fn teeth() -> Rings {
   })
 }
 
-pub fn comb() -> List<Point> { teeth().flat_map(tooth => tooth) + [(10.0, 41.9), (0.0, 41.9)] }
+pub fn comb() -> List<Point> {
+  teeth().flat_map(tooth => tooth) + [(10.0, 41.9), (0.0, 41.9)]
+}
 
 pub fn spiral() -> List<Point> { spiral_arm(0.0) + spiral_arm(0.002).reversed() }
 
