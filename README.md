@@ -151,8 +151,6 @@ A region should leave out no tile that shares area with it, and call no tile ful
 - `from_polygons` and `from_sides` refuse exactly the input that's listed under [Regions](#regions).
 - Skipping the far parts of an outline never changes an answer. The test says what it would if it tried every edge.
 - Which side of an edge a tile's corner is on is worked out with no rounding, however close it is.
-
-The next two suppose that bringing a longitude round from past ±180 never rounds it in a way that matters. The prover can't follow that, so quadkey.tests tries it on samples.
 - Bounds that have any point of the region's outline inside them are never empty.
 - If some bounds are empty, so are all bounds inside them, however thin. The same goes for full.
 
@@ -160,7 +158,7 @@ The next two suppose that bringing a longitude round from past ±180 never round
 The prover can't follow rounding through sinh and atan. So these suppose that each row of zoom 31 has its south below its north, which test/every_row.sh checks for all 2^31 rows, on the machine that runs it.
 - Every tile has some area and is inside its parent, so the parallel that cuts a parent is strictly inside it.
 - `box.coverage` never contradicts itself, and `tiles` with that test lists exactly the pyramid's tiles that share some area with the box.
-- `region.coverage` never contradicts itself either, so `tiles` with that test lists exactly the tiles that it would accept if it were asked about each alone. This also supposes the fact about longitudes past ±180.
+- `region.coverage` never contradicts itself either, so `tiles` with that test lists exactly the tiles that it would accept if it were asked about each alone.
 
 ## What's only tested
 - That a tile's degrees are Web Mercator's. They're compared with the textbook formulas.

@@ -4,8 +4,7 @@
 must be proved
 
 import ./quadkey {
-  Bounds, Coverage, Pyramid, Region, Tile, accepts, answer, coming_round_is_exact, is_consistent,
-  max_zoom, verdict,
+  Bounds, Coverage, Pyramid, Region, Tile, accepts, answer, is_consistent, max_zoom, verdict,
 }
 
 // A tile's coordinates name it, and no other.
@@ -166,7 +165,7 @@ pub fn tiles_of_a_box(pyramid: Pyramid, box: Bounds) -> List<Tile> {
 
 // A region's coverage test never contradicts itself.
 pub proof fn region_is_consistent(region: Region) {
-  require deepest_rows_have_height(), coming_round_is_exact()
+  require deepest_rows_have_height()
 
   claim is_consistent(bounds => region.coverage(bounds))
 
@@ -185,15 +184,13 @@ pub proof fn region_is_consistent(region: Region) {
 
 // So a walk of a region gives exactly the tiles that asking about each alone would accept.
 pub fn tiles_of_a_region(pyramid: Pyramid, region: Region) -> List<Tile> {
-  claim if deepest_rows_have_height() and coming_round_is_exact() {
+  claim if deepest_rows_have_height() {
     every tile: Tile {
       result.has(tile) == (pyramid.has(tile) and region.coverage(tile.bounds()) != :empty)
     }
   }
 
-  prove if deepest_rows_have_height() and coming_round_is_exact() {
-    is_consistent(bounds => region.coverage(bounds))
-  } by {
+  prove if deepest_rows_have_height() { is_consistent(bounds => region.coverage(bounds)) } by {
     region_is_consistent(region)
   }
 

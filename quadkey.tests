@@ -1,4 +1,4 @@
-// Checks the two facts about floats that the proofs of regions rest on.
+// Checks what regions take floats to be.
 
 import big { Integer }
 
@@ -13,12 +13,12 @@ test "a float is its digits times 2 to the power of its exponent, times 2^-1074"
   }
 }
 
-// That makes `coming_round_is_exact` true.
 test "a longitude that comes round is exact, or else stays beyond 180" (steps: u64, scale: u8) {
   distance = F64(steps >> 11).ldexp(-45 - Int(scale) % 54)
   for longitude in [180.0 + distance, 180.0 - distance, 360.0 - distance, distance, -distance] {
     if longitude > 360.0 { continue }
     for (from, shift) in [(longitude, -360.0), (-longitude, 360.0)] {
+      expect shifted(from, shift) == from + shift
       if longitude >= 180.0 {
         expect multiple(from + shift) == multiple(from).add(multiple(shift))
       } else {

@@ -3,15 +3,15 @@
 
 part of quadkey
 
-// A longitude that comes round the world compares with any other as if it weren't rounded. That's
-// so because subtracting 360 from a float of 180 to 360 is exact, which the prover can't follow.
+// A longitude that comes round the world compares with any other as if it weren't rounded. An
+// importer's claim may suppose this, though `shift_keeps_order` proves it.
 pub spec fn coming_round_is_exact() -> Bool {
   every case: (F64, F64, F64) {
     (longitude, shift, side) = case
     if -360.0 <= longitude <= 360.0
         and (shift == 360.0 or shift == -360.0)
         and -180.0 <= side <= 180.0 {
-      compare_alike(longitude + shift, side, whole(longitude) + whole(shift), whole(side))
+      compare_alike(shifted(longitude, shift), side, whole(longitude) + whole(shift), whole(side))
     } else {
       true
     }
@@ -53,13 +53,45 @@ proof fn order_is_kept(a: F64, b: F64) {
 }
 
 proof fn shift_keeps_order(longitude: F64, shift: F64, side: F64) {
-  require coming_round_is_exact(),
-    -360.0 <= longitude <= 360.0,
-    is_shift(shift),
-    -180.0 <= side <= 180.0
-  claim compare_alike(longitude + shift, side, whole(longitude) + whole(shift), whole(side))
+  require -360.0 <= longitude <= 360.0, is_shift(shift), -180.0 <= side <= 180.0
+  claim compare_alike(shifted(longitude, shift), side, whole(longitude) + whole(shift), whole(side))
 
-  if shift == 0.0 { order_is_kept(longitude, side) }
+  if shift == 0.0 {
+    order_is_kept(longitude, side)
+  } else if comes_round(longitude, shift) {
+    order_is_kept(exact_sum(longitude, shift), side)
+  } else {
+    stays_beyond(longitude, shift, side)
+  }
+}
+
+// A longitude that doesn't come round is moved beyond every side, whether or not it's rounded.
+proof fn stays_beyond(longitude: F64, shift: F64, side: F64) {
+  require (shift == 360.0 and -180.0 < longitude <= 360.0)
+    or (shift == -360.0 and -360.0 <= longitude < 180.0)
+  require -180.0 <= side <= 180.0
+  claim if shift > 0.0 { longitude + shift > side } else { longitude + shift < side }
+  claim if shift > 0.0 {
+    whole(longitude) + whole(shift) > whole(side)
+  } else {
+    whole(longitude) + whole(shift) < whole(side)
+  }
+
+  prove digits_of(360.0) == digits_of(180.0)
+    and exponent_of(360.0) == 1030
+    and exponent_of(180.0) == 1029
+  prove whole(360.0) == 2 * whole(180.0)
+  prove whole(-180.0) == -whole(180.0) and whole(-360.0) == -whole(360.0)
+
+  if shift > 0.0 {
+    prove whole(shift) == whole(360.0) by { equal_floats_are_equal(shift, 360.0) }
+    order_is_kept(longitude, -180.0)
+    order_is_kept(side, 180.0)
+  } else {
+    prove whole(shift) == whole(-360.0) by { equal_floats_are_equal(shift, -360.0) }
+    order_is_kept(longitude, 180.0)
+    order_is_kept(side, -180.0)
+  }
 }
 
 spec data WholeEdge { low_x: Int, low_y: Int, high_x: Int, high_y: Int }
@@ -105,7 +137,7 @@ spec fn WholeEdge.meeting(self, box: WholeBox) -> Meeting {
 }
 
 proof fn edge_meets_alike(edge: Edge, bounds: Bounds) {
-  require coming_round_is_exact(), bounds.is_proper()
+  require bounds.is_proper()
   require is_in_range(edge.low),
     is_in_range(edge.high),
     is_shift(edge.shift),
@@ -187,7 +219,7 @@ spec fn Ring.is_between_rays(self, at: Int, outer: Bounds, inner: Bounds) -> Boo
 pub spec fn Bounds.is_proper(self) -> Bool { @has_area() and -180.0 <= @west and @east <= 180.0 }
 
 spec fn are_nested(outer: Bounds, inner: Bounds) -> Bool {
-  coming_round_is_exact() and outer.is_proper() and inner.has_area() and outer.surrounds(inner)
+  outer.is_proper() and inner.has_area() and outer.surrounds(inner)
 }
 
 proof fn edges_between_rays(ring: Ring, outer: Bounds, inner: Bounds, count: Int) {
@@ -242,7 +274,7 @@ proof fn rings_are_settled(polygon: Polygon, outer: Bounds, inner: Bounds, count
 }
 
 pub proof fn answer_holds_inside(region: Region, outer: Bounds, inner: Bounds) {
-  require coming_round_is_exact(), outer.is_proper(), inner.has_area(), outer.contains(inner)
+  require outer.is_proper(), inner.has_area(), outer.contains(inner)
   claim region.coverage(outer) == :partial or region.coverage(inner) == region.coverage(outer)
 
   prove every polygon in region.polygons {

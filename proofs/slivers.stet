@@ -20,7 +20,7 @@ internal proof fn outline_is_never_lost(
   low: Int,
   high: Int,
 ) {
-  require coming_round_is_exact(), bounds.is_proper()
+  require bounds.is_proper()
   require 0 <= polygon < region.polygons.size, 0 <= ring < region.polygons[polygon].rings.size
 
   spec outline = region.polygons[polygon].rings[ring]

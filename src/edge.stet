@@ -17,12 +17,8 @@ fn Edge.new(a: Point, b: Point, shift: F64) -> Edge {
 // The smallest box around the edge, which may have no area. A shift only rounds a longitude that
 // ends up beyond ±180, and it's still beyond, so the box compares exactly with any bounds.
 fn Edge.box(self) -> Bounds {
-  Bounds {
-    west: min(@low.0 + @shift, @high.0 + @shift),
-    south: @low.1,
-    east: max(@low.0 + @shift, @high.0 + @shift),
-    north: @high.1,
-  }
+  (from, to) = (shifted(@low.0, @shift), shifted(@high.0, @shift))
+  Bounds { west: min(from, to), south: @low.1, east: max(from, to), north: @high.1 }
 }
 
 // An edge may pass through the inside of some bounds. If it doesn't, it may cross their ray, which

@@ -34,6 +34,54 @@ fn digits_of(number: F64) -> Int {
 
 fn exponent_of(number: F64) -> Int { max(Int((number.bits() >> 52) & 0x7ff) - 1, 0) }
 
+// This is `longitude + shift`. That doesn't round if the longitude comes round the world, but the
+// prover can't follow why, so there it's added up in whole numbers.
+inline fn shifted(longitude: F64, shift: F64) -> F64 {
+  claim if -360.0 <= longitude <= 360.0 and is_shift(shift) { not result.is_nan() }
+
+  if shift != 0.0 and comes_round(longitude, shift) {
+    exact_sum(longitude, shift)
+  } else {
+    longitude + shift
+  }
+}
+
+fn comes_round(longitude: F64, shift: F64) -> Bool {
+  (shift == -360.0 and 180.0 <= longitude <= 360.0)
+    or (shift == 360.0 and -360.0 <= longitude <= -180.0)
+}
+
+fn exact_sum(longitude: F64, shift: F64) -> F64 {
+  proved require comes_round(longitude, shift)
+  claim not result.is_nan() and whole(result) == whole(longitude) + whole(shift)
+
+  scale = if exponent_of(longitude) == 1030 { 2 } else { 1 }
+  prove 1029 <= exponent_of(longitude) <= 1030 and exponent_of(shift) == 1030 by bits
+  prove -(1 << 53) < scale * digits_of(longitude) + 2 * digits_of(shift) < 1 << 53 by bits
+  proof shift_of_sum(1029, exponent_of(longitude) - 1029)
+  prove 1 << (exponent_of(longitude) - 1029) == scale
+  prove whole(longitude) == scale * digits_of(longitude) * (1 << 1029)
+  prove whole(shift) == 2 * digits_of(shift) * (1 << 1029)
+  float_of(scale * digits_of(longitude) + 2 * digits_of(shift))
+}
+
+// Takes a number in units of 2^-45.
+fn float_of(units: Int) -> F64 {
+  proved require -(1 << 53) < units < 1 << 53
+  claim not result.is_nan() and whole(result) == units * (1 << 1029)
+
+  if units == 0 { return 0.0 }
+  magnitude = u64(units.abs())
+  zeros = Int(magnitude.leading_zeros()) - 11
+  sign_bit: u64 = if units < 0 { 1 << 63 } else { 0 }
+  number = F64.from_bits(sign_bit + (u64(1029 - zeros) << 52) + (magnitude << zeros))
+  prove not number.is_nan()
+    and exponent_of(number) == 1029 - zeros
+    and digits_of(number) == units << zeros by bits
+  proof shift_of_sum(zeros, 1029 - zeros)
+  number
+}
+
 // The number in units of 2^-44, rounded down, or none if it's 512 or more from 0.
 inline fn rough(number: F64) -> Int? {
   claim if result is some(units) {
