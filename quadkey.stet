@@ -22,6 +22,8 @@ part src/exact
 part src/edge
 part src/index
 part src/region
+part src/clip
+part src/cells
 part src/geojson
 part proofs/order
 part proofs/walking

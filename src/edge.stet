@@ -16,7 +16,7 @@ fn Edge.new(a: Point, b: Point, shift: F64) -> Edge {
 
 // The smallest box around the edge, which may have no area. A shift only rounds a longitude that
 // ends up beyond ±180, and it's still beyond, so the box compares exactly with any bounds.
-fn Edge.box(self) -> Bounds {
+inline fn Edge.box(self) -> Bounds {
   (from, to) = (shifted(@low.0, @shift), shifted(@high.0, @shift))
   Bounds { west: min(from, to), south: @low.1, east: max(from, to), north: @high.1 }
 }

@@ -31,6 +31,30 @@ fn Index.new(boxes: [Bounds]) -> Index {
 
 fn Index.box(self) -> Bounds { @runs.first()?.box else nowhere }
 
+// Spends a step on each run that overlaps the bounds, and lets `visit` spend more on its first
+// item. It stops when there are none left.
+fn Index.steps_left<T>(
+  self,
+  items: [T],
+  bounds: Bounds,
+  steps: F64,
+  visit: fn(T, F64) -> F64,
+) -> F64 {
+  require @runs.size <= items.size
+
+  var left = steps, at = 0
+  while left > 0.0 and @runs.get(at) is some(run) {
+    if run.box.overlaps(bounds) {
+      left = visit(items[at], left - 1.0)
+      at += 1
+    } else {
+      at = run.end
+    }
+  }
+
+  left
+}
+
 fn end_of_run(at: Size, size: Size) -> Size {
   require at < size
   claim at < result <= size

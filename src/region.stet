@@ -2,7 +2,8 @@
 
 part of quadkey
 
-pub type Region { polygons: List<Polygon>, index: Index } where index.runs.size == polygons.size
+pub type Region { polygons: List<Polygon>, index: Index, cells: List<Cell> }
+  where index.runs.size == polygons.size
   claim every at, run in @index.runs {
     every item in at..run.end { run.box.surrounds(@polygons[item].index.box()) }
   }
@@ -171,7 +172,8 @@ fn region_of(given: [List<List<Point>>]) -> Region {
 
   group_nearby(edit polygons, polygon => polygon.index.box())
   index = Index(polygons.map(polygon => polygon.index.box()))
-  Region { polygons, index }
+  cells = cells_of(polygons, index)
+  Region { polygons, index, cells }
 }
 
 fn Polygon.new(given: [List<Point>], shift: F64) -> Polygon {
@@ -203,6 +205,8 @@ pub fn Region.coverage(self, bounds: Bounds) -> Coverage {
   claim never panics
   claim terminates
   claim if bounds.has_area() { result == @scanned(bounds) }
+
+  if look_up(@cells, bounds) is some(known) { return known }
 
   var coverage = Coverage.empty, at = 0
   while @index.runs.get(at) is some(run) {

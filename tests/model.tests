@@ -186,6 +186,18 @@ test "so does one with enough polygons, rings and edges for most to be skipped" 
   }
 }
 
+test "so does one with enough outlines in one place to be cut into cells" (seed: u32) {
+  var rng = random.new(seed)
+  grid = grids[rng.below(grids.size)]
+  rings = List.filled_by(60, _ => grid.draw_ring(edit rng))
+  polygons = rings.chunks(20 * (1 + rng.below(3))).map(group => copy group)
+  region = Region.from_polygons(polygons)
+  for _ in 0..6 {
+    bounds = grid.draw_bounds(edit rng)
+    expect region.coverage(bounds) == model_coverage(polygons, bounds)
+  }
+}
+
 test "so does one whose edge is within a few floats of a corner" (seed: u32) {
   var rng = random.new(seed)
   a = (rng.float() * 720.0 - 360.0, rng.float() * 80.0)

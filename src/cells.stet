@@ -1,0 +1,144 @@
+// An index is slow where many of its boxes overlap, as those of slanted or scattered outlines do.
+// There a region is also cut into cells, each of which lists the few edges that pass through it.
+// Cells are tiles, so that a walk's bounds are never partly in one.
+
+part of quadkey
+
+type Cell { box: Bounds, contents: Contents }
+
+type Contents =
+  | full
+  // The cell is partial. Its four children start at this position, and meet at this point.
+  | quarters(Size, Point)
+  // There's a clip for each polygon that isn't empty here.
+  | clips(List<Clip>)
+  // The index has to be asked.
+  | unlisted
+
+// These only affect speed and memory. The index is slow at a spot if it takes this many steps.
+const slow_steps = 100.0
+
+// A cell with this few edges isn't split.
+const few_edges = 16.0
+
+// Nor is one whose edges are each in this many cells already, which limits the memory for an edge.
+const max_copies = 24.0
+
+// The region's answer, if its cells know it. The first cell has all of the others inside it.
+fn look_up(cells: [Cell], bounds: Bounds) -> Coverage? {
+  var at = 0
+  for _ in 0..=max_zoom {
+    cell = try cells.get(at)
+    if not cell.box.contains(bounds) { break }
+    match cell.contents {
+      :full => return :full
+      :quarters(first, middle) => {
+        if bounds.contains(cell.box) { return :partial }
+        at = first + Int(bounds.west >= middle.0) + 2 * Int(bounds.south < middle.1)
+      }
+      :clips(clips) => return coverage_of_clips(clips, cell.box, bounds)
+      :unlisted => break
+    }
+  }
+
+  none
+}
+
+// A cell that may yet be split. `copies` is about how many cells of its size each edge is in.
+type Draft { tile: Tile, box: Bounds, clips: List<Clip>, copies: F64 }
+
+// A region whose index is quick everywhere has no cells.
+fn cells_of(polygons: [Polygon], index: Index) -> List<Cell> {
+  slow_edges = sample_slow_edges(polygons, index)
+  tile = Tile.enclosing(index.box()) else Tile.world()
+  box = tile.bounds()
+  if slow_edges.is_empty() { return [] }
+
+  var cells = List<Cell>()
+  var drafts: List<Draft> = [Draft { tile, box, clips: clips_of(polygons, box), copies: 1.0 }]
+  for _ in 0..=max_zoom {
+    end = cells.size + drafts.size
+    var next = List<Draft>()
+    for draft in take drafts {
+      var contents = Contents.unlisted
+      if draft.clips.any(clip => clip.is_full()) {
+        contents = :full
+      } else if draft.is_worth_splitting(slow_edges) and draft.quarters() is some(quarters) {
+        contents = :quarters(end + next.size, (quarters[0].box.east, quarters[0].box.south))
+        next.append(quarters)
+      } else if draft.is_worth_listing(polygons, index) {
+        contents = :clips(take draft.clips)
+      }
+
+      cells.push(Cell { box: draft.box, contents })
+    }
+
+    drafts = next
+  }
+
+  cells
+}
+
+fn clips_of(polygons: [Polygon], box: Bounds) -> List<Clip> {
+  polygons.map(polygon => polygon.clip(box)).filter(clip => not clip.is_empty())
+}
+
+fn Draft.quarters(self) -> List<Draft>? {
+  var quarters = List<Draft>()
+  for tile in try @tile.children() {
+    box = tile.bounds()
+    quarters.push(Draft { tile, box, clips: narrowed_clips(@clips, @box, box), copies: 0.0 })
+  }
+
+  copies = @copies * quarters.sum(quarter => quarter.edge_count()) / @edge_count()
+  for edit quarter in quarters { quarter.copies = copies }
+  quarters
+}
+
+fn Draft.edge_count(self) -> F64 { @clips.sum(clip => F64(clip.edges.size)) }
+
+fn Draft.is_worth_splitting(self, slow_edges: [Bounds]) -> Bool {
+  count = @edge_count()
+  if count <= few_edges or @copies >= max_copies { return false }
+
+  // The sample only says much about a cell that has many edges.
+  if count > 1000.0 and not slow_edges.any(edge => edge.overlaps(@box)) { return false }
+
+  // Once edges are longer than the cell, halving the count doubles the copies. So thousands of
+  // long or repeated edges would still be too many at the limit.
+  @copies < 2.0 or count * @copies < 1000.0 * max_copies
+}
+
+fn Draft.is_worth_listing(self, polygons: [Polygon], index: Index) -> Bool {
+  count = @edge_count()
+  count <= few_edges or takes_steps(polygons, index, @box.middle(), count / 4.0)
+}
+
+// Tries the middle of one edge in 64, and returns the boxes of those where the index is slow.
+fn sample_slow_edges(polygons: [Polygon], index: Index) -> List<Bounds> {
+  var slow = List<Bounds>(), phase: u64 = 0
+  for polygon in polygons {
+    for ring in polygon.rings {
+      for at in 0..ring.points.size - 1 {
+        // An even stride could pick the same edge of each ring. This one is the golden ratio.
+        phase = phase +% 0x9e37_79b9_7f4a_7c15
+        if phase >> 58 != 0 { continue }
+        box = ring.edge(at).box()
+        if takes_steps(polygons, index, box.middle(), slow_steps) { slow.push(box) }
+      }
+    }
+  }
+
+  slow
+}
+
+// Whether a search at the spot would go into at least that many runs, of all three indexes.
+fn takes_steps(polygons: [Polygon], index: Index, spot: Bounds, steps: F64) -> Bool {
+  left = index.steps_left(polygons, spot, steps, (polygon, for_rings) => {
+    polygon.index.steps_left(polygon.rings, spot, for_rings, (ring, for_edges) => {
+      ring.index.steps_left(ring.points, spot, for_edges, (_, rest) => rest)
+    })
+  })
+
+  left <= 0.0
+}
