@@ -30,3 +30,4 @@ part proofs/walking
 part proofs/skipping
 part proofs/nesting
 part proofs/slivers
+part proofs/clipping

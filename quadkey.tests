@@ -67,7 +67,7 @@ test "cells answer as the index does, for tiles and for other bounds" (seed: u32
       Bounds { ..box, north: box.north.nextafter(400.0) },
     ] {
       expect region.coverage(bounds) == plain.coverage(bounds)
-      if look_up(region.cells, bounds) is not none { known += 1 }
+      if region.look_up(bounds) is not none { known += 1 }
     }
   }
 

@@ -273,13 +273,20 @@ proof fn rings_are_settled(polygon: Polygon, outer: Bounds, inner: Bounds, count
   }
 }
 
-pub proof fn answer_holds_inside(region: Region, outer: Bounds, inner: Bounds) {
-  require outer.is_proper(), inner.has_area(), outer.contains(inner)
-  claim region.coverage(outer) == :partial or region.coverage(inner) == region.coverage(outer)
-
-  prove every polygon in region.polygons {
+proof fn polygons_are_settled(polygons: [Polygon], outer: Bounds, inner: Bounds) {
+  require are_nested(outer, inner)
+  claim every polygon in polygons {
     if polygon.scanned(outer) != :partial { polygon.scanned(inner) == polygon.scanned(outer) }
   } by {
     rings_are_settled(polygon, outer, inner, polygon.rings.size)
   }
+
+  claim scan(polygons, outer) == :partial or scan(polygons, inner) == scan(polygons, outer)
+}
+
+pub proof fn answer_holds_inside(region: Region, outer: Bounds, inner: Bounds) {
+  require outer.is_proper(), inner.has_area(), outer.contains(inner)
+  claim region.coverage(outer) == :partial or region.coverage(inner) == region.coverage(outer)
+
+  polygons_are_settled(region.polygons, outer, inner)
 }

@@ -2,9 +2,11 @@
 
 part of quadkey
 
-pub spec fn Region.scanned(self, bounds: Bounds) -> Coverage {
-  if any polygon in @polygons { polygon.scanned(bounds) == :full } { return :full }
-  if any polygon in @polygons { polygon.scanned(bounds) == :partial } { :partial } else { :empty }
+pub spec fn Region.scanned(self, bounds: Bounds) -> Coverage { scan(@polygons, bounds) }
+
+spec fn scan(polygons: [Polygon], bounds: Bounds) -> Coverage {
+  if any polygon in polygons { polygon.scanned(bounds) == :full } { return :full }
+  if any polygon in polygons { polygon.scanned(bounds) == :partial } { :partial } else { :empty }
 }
 
 spec fn Polygon.scanned(self, bounds: Bounds) -> Coverage {

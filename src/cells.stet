@@ -7,6 +7,7 @@ part of quadkey
 type Cell { box: Bounds, contents: Contents }
 
 type Contents =
+  | empty
   | full
   // The cell is partial. Its four children start at this position, and meet at this point.
   | quarters(Size, Point)
@@ -25,12 +26,20 @@ const few_edges = 16.0
 const max_copies = 24.0
 
 // The region's answer, if its cells know it. The first cell has all of the others inside it.
-fn look_up(cells: [Cell], bounds: Bounds) -> Coverage? {
+fn Region.look_up(self, bounds: Bounds) -> Coverage? {
+  claim if bounds.has_area() and result is some(known) { known == @scanned(bounds) }
+
   var at = 0
   for _ in 0..=max_zoom {
-    cell = try cells.get(at)
+    cell = try @cells.get(at)
     if not cell.box.contains(bounds) { break }
+    proof if bounds.has_area() { polygons_are_settled(@polygons, cell.box, bounds) }
+    proof if bounds.contains(cell.box) and bounds.has_area() {
+      polygons_are_settled(@polygons, bounds, cell.box)
+    }
+
     match cell.contents {
+      :empty => return :empty
       :full => return :full
       :quarters(first, middle) => {
         if bounds.contains(cell.box) { return :partial }
@@ -48,26 +57,41 @@ fn look_up(cells: [Cell], bounds: Bounds) -> Coverage? {
 type Draft { tile: Tile, box: Bounds, clips: List<Clip>, copies: F64 }
 
 // A region whose index is quick everywhere has no cells.
-fn cells_of(polygons: [Polygon], index: Index) -> List<Cell> {
-  slow_edges = sample_slow_edges(polygons, index)
-  tile = Tile.enclosing(index.box()) else Tile.world()
-  box = tile.bounds()
+fn Region.cut_into_cells(self) -> List<Cell> {
+  claim every cell in result { cell.is_of(@polygons) }
+
+  slow_edges = @sample_slow_edges()
   if slow_edges.is_empty() { return [] }
 
+  tile = Tile.enclosing(@index.box()) else Tile.world()
+  box = tile.bounds()
   var cells = List<Cell>()
-  var drafts: List<Draft> = [Draft { tile, box, clips: clips_of(polygons, box), copies: 1.0 }]
+  var drafts: List<Draft> = [Draft { tile, box, clips: clips_of(@polygons, box), copies: 1.0 }]
   for _ in 0..=max_zoom {
+    invariant every cell in cells { cell.is_of(@polygons) }
+    invariant every draft in drafts { draft.is_of(@polygons) }
+
+    // This is where the cells of the next zoom will start.
     end = cells.size + drafts.size
     var next = List<Draft>()
     for draft in take drafts {
-      var contents = Contents.unlisted
-      if draft.clips.any(clip => clip.is_full()) {
-        contents = :full
-      } else if draft.is_worth_splitting(slow_edges) and draft.quarters() is some(quarters) {
-        contents = :quarters(end + next.size, (quarters[0].box.east, quarters[0].box.south))
+      invariant every cell in cells { cell.is_of(@polygons) }
+      invariant every quarter in next { quarter.is_of(@polygons) }
+
+      contents: Contents = if draft.clips.all(clip => clip.is_empty()) {
+        :empty
+      } else if draft.clips.any(clip => clip.is_full()) {
+        :full
+      } else if draft.is_worth_splitting(slow_edges)
+          and draft.quarters(proof_only(@polygons)) is some(quarters) {
+        first = end + next.size
+        middle = (quarters[0].box.east, quarters[0].box.south)
         next.append(quarters)
-      } else if draft.is_worth_listing(polygons, index) {
-        contents = :clips(take draft.clips)
+        :quarters(first, middle)
+      } else if draft.is_worth_listing(self) {
+        :clips(take draft.clips)
+      } else {
+        :unlisted
       }
 
       cells.push(Cell { box: draft.box, contents })
@@ -80,14 +104,29 @@ fn cells_of(polygons: [Polygon], index: Index) -> List<Cell> {
 }
 
 fn clips_of(polygons: [Polygon], box: Bounds) -> List<Clip> {
+  claim are_clips(result, polygons, box)
+
   polygons.map(polygon => polygon.clip(box)).filter(clip => not clip.is_empty())
 }
 
-fn Draft.quarters(self) -> List<Draft>? {
+fn Draft.quarters(self, polygons: ProofOnly<[Polygon]>) -> List<Draft>? {
+  claim if result is some(quarters) { quarters.size == 4 }
+  claim if @is_of(polygons) and result is some(quarters) {
+    every quarter in quarters { quarter.is_of(polygons) }
+  }
+
   var quarters = List<Draft>()
   for tile in try @tile.children() {
     box = tile.bounds()
-    quarters.push(Draft { tile, box, clips: narrowed_clips(@clips, @box, box), copies: 0.0 })
+
+    // A child is always inside its parent, but the prover can't follow sinh and atan.
+    if not @box.contains(box) { return none }
+    quarters.push(Draft {
+      tile,
+      box,
+      clips: narrowed_clips(@clips, @box, box, polygons),
+      copies: 0.0,
+    })
   }
 
   copies = @copies * quarters.sum(quarter => quarter.edge_count()) / @edge_count()
@@ -109,22 +148,22 @@ fn Draft.is_worth_splitting(self, slow_edges: [Bounds]) -> Bool {
   @copies < 2.0 or count * @copies < 1000.0 * max_copies
 }
 
-fn Draft.is_worth_listing(self, polygons: [Polygon], index: Index) -> Bool {
+fn Draft.is_worth_listing(self, region: Region) -> Bool {
   count = @edge_count()
-  count <= few_edges or takes_steps(polygons, index, @box.middle(), count / 4.0)
+  count <= few_edges or region.takes_steps(@box.middle(), count / 4.0)
 }
 
 // Tries the middle of one edge in 64, and returns the boxes of those where the index is slow.
-fn sample_slow_edges(polygons: [Polygon], index: Index) -> List<Bounds> {
+fn Region.sample_slow_edges(self) -> List<Bounds> {
   var slow = List<Bounds>(), phase: u64 = 0
-  for polygon in polygons {
+  for polygon in @polygons {
     for ring in polygon.rings {
       for at in 0..ring.points.size - 1 {
         // An even stride could pick the same edge of each ring. This one is the golden ratio.
         phase = phase +% 0x9e37_79b9_7f4a_7c15
         if phase >> 58 != 0 { continue }
         box = ring.edge(at).box()
-        if takes_steps(polygons, index, box.middle(), slow_steps) { slow.push(box) }
+        if @takes_steps(box.middle(), slow_steps) { slow.push(box) }
       }
     }
   }
@@ -133,8 +172,8 @@ fn sample_slow_edges(polygons: [Polygon], index: Index) -> List<Bounds> {
 }
 
 // Whether a search at the spot would go into at least that many runs, of all three indexes.
-fn takes_steps(polygons: [Polygon], index: Index, spot: Bounds, steps: F64) -> Bool {
-  left = index.steps_left(polygons, spot, steps, (polygon, for_rings) => {
+fn Region.takes_steps(self, spot: Bounds, steps: F64) -> Bool {
+  left = @index.steps_left(@polygons, spot, steps, (polygon, for_rings) => {
     polygon.index.steps_left(polygon.rings, spot, for_rings, (ring, for_edges) => {
       ring.index.steps_left(ring.points, spot, for_edges, (_, rest) => rest)
     })

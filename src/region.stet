@@ -8,6 +8,8 @@ pub type Region { polygons: List<Polygon>, index: Index, cells: List<Cell> }
     every item in at..run.end { run.box.surrounds(@polygons[item].index.box()) }
   }
 
+  claim every cell in @cells { cell.is_of(@polygons) }
+
 type Polygon { rings: List<Ring>, index: Index } where index.runs.size == rings.size
   claim every at, run in @index.runs {
     every item in at..run.end { run.box.surrounds(@rings[item].index.box()) }
@@ -172,8 +174,9 @@ fn region_of(given: [List<List<Point>>]) -> Region {
 
   group_nearby(edit polygons, polygon => polygon.index.box())
   index = Index(polygons.map(polygon => polygon.index.box()))
-  cells = cells_of(polygons, index)
-  Region { polygons, index, cells }
+  region = Region { polygons, index, cells: [] }
+  cells = region.cut_into_cells()
+  Region { ..region, cells }
 }
 
 fn Polygon.new(given: [List<Point>], shift: F64) -> Polygon {
@@ -206,7 +209,7 @@ pub fn Region.coverage(self, bounds: Bounds) -> Coverage {
   claim terminates
   claim if bounds.has_area() { result == @scanned(bounds) }
 
-  if look_up(@cells, bounds) is some(known) { return known }
+  if @look_up(bounds) is some(known) { return known }
 
   var coverage = Coverage.empty, at = 0
   while @index.runs.get(at) is some(run) {
