@@ -89,3 +89,13 @@ test "a region whose index is quick has no cells" {
   expect Region.from_polygons([[coast]]).cells.is_empty()
   expect Region.from_polygons(squares).cells.is_empty()
 }
+
+test "an outline that's repeated isn't cut into ever smaller cells" {
+  disc = List.filled_by(50, i => ((F64(i) * pi / 25.0).cos() + 2.0, (F64(i) * pi / 25.0).sin()))
+  region = Region.from_polygons(List.filled(40, List.filled(1, disc)))
+  listed = region.cells.sum(cell => {
+    if cell.contents is :clips(clips) { clips.sum(clip => clip.edges.size) } else { 0 }
+  })
+
+  expect 0 < listed < 12 * 40 * 50
+}

@@ -53,8 +53,15 @@ fn Region.look_up(self, bounds: Bounds) -> Coverage? {
   none
 }
 
-// A cell that may yet be split. `copies` is about how many cells of its size each edge is in.
-type Draft { tile: Tile, box: Bounds, clips: List<Clip>, copies: F64 }
+// A cell that may yet be split. `copies` is about how many cells of its size each edge is in, and
+// `least_load` is the least `load` of the cells above it.
+type Draft {
+  tile: Tile,
+  box: Bounds,
+  clips: List<Clip>,
+  copies: F64 = 1.0,
+  least_load: F64 = F64.infinity(),
+}
 
 // A region whose index is quick everywhere has no cells.
 fn Region.cut_into_cells(self) -> List<Cell> {
@@ -66,7 +73,7 @@ fn Region.cut_into_cells(self) -> List<Cell> {
   tile = Tile.enclosing(@index.box()) else Tile.world()
   box = tile.bounds()
   var cells = List<Cell>()
-  var drafts: List<Draft> = [Draft { tile, box, clips: clips_of(@polygons, box), copies: 1.0 }]
+  var drafts: List<Draft> = [Draft { tile, box, clips: clips_of(@polygons, box) }]
   for _ in 0..=max_zoom {
     invariant every cell in cells { cell.is_of(@polygons) }
     invariant every draft in drafts { draft.is_of(@polygons) }
@@ -121,20 +128,24 @@ fn Draft.quarters(self, polygons: ProofOnly<[Polygon]>) -> List<Draft>? {
 
     // A child is always inside its parent, but the prover can't follow sinh and atan.
     if not @box.contains(box) { return none }
-    quarters.push(Draft {
-      tile,
-      box,
-      clips: narrowed_clips(@clips, @box, box, polygons),
-      copies: 0.0,
-    })
+    quarters.push(Draft { tile, box, clips: narrowed_clips(@clips, @box, box, polygons) })
   }
 
   copies = @copies * quarters.sum(quarter => quarter.edge_count()) / @edge_count()
-  for edit quarter in quarters { quarter.copies = copies }
+  least_load = min(@least_load, @load())
+  for edit quarter in quarters {
+    quarter.copies = copies
+    quarter.least_load = least_load
+  }
+
   quarters
 }
 
 fn Draft.edge_count(self) -> F64 { @clips.sum(clip => F64(clip.edges.size)) }
+
+// Once edges are longer than a cell, each split doubles their copies, and halves their count if
+// they lie apart. So this stays level, unless they lie on top of one another.
+fn Draft.load(self) -> F64 { @edge_count() * @copies }
 
 fn Draft.is_worth_splitting(self, slow_edges: [Bounds]) -> Bool {
   count = @edge_count()
@@ -143,9 +154,8 @@ fn Draft.is_worth_splitting(self, slow_edges: [Bounds]) -> Bool {
   // The sample only says much about a cell that has many edges.
   if count > 1000.0 and not slow_edges.any(edge => edge.overlaps(@box)) { return false }
 
-  // Once edges are longer than the cell, halving the count doubles the copies. So thousands of
-  // long or repeated edges would still be too many at the limit.
-  @copies < 2.0 or count * @copies < 1000.0 * max_copies
+  // No split parts repeated edges, and thousands of long ones would still be many at the limit.
+  @copies < 2.0 or @load() < min(2.0 * @least_load, 1000.0 * max_copies)
 }
 
 fn Draft.is_worth_listing(self, region: Region) -> Bool {
