@@ -20,6 +20,7 @@ There are none.
 14. A walk that goes on after a tile gives just the unbroken walk's tiles that come after it in quadkey order, with the same answers. Any tile will do, and the time that it takes to begin doesn't depend on how many are done.
 
 ## Other rules
+- A region of 200,000 points is made and walked in ten seconds at most, whichever way it's turned, grouped or ordered. Thousands of long edges, or of nested or repeated outlines, may be slower.
 - A walk never asks about the tiles above its `root`, and doesn't list them.
 - A walk that goes on asks the test again on its way down from the `root` to the saved tile, even if no tiles turn out to be left. If the test fails there, the walk fails as it would at any tile.
 - A pyramid whose `root` is deeper than its `deepest` has no tiles.

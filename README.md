@@ -80,7 +80,7 @@ fn main() {
 
 Any tile will do, even one that the walk wouldn't give, since only its place in quadkey order counts. One that comes before all of the walk's tiles gives them all, and one that comes after them all gives none. So if the region or the zooms have grown, the new tiles that come before the saved one aren't given.
 
-Going on is immediate, however many tiles are done. Your test is only asked again on the way down from the root to the saved tile, which is at most 32 questions.
+Going on takes no longer for the tiles that are done. Your test is only asked again on the way down from the root to the saved tile, which is at most 32 questions.
 
 ## Regions
 A region is made once and never changes, and any number of walks can use its test.
@@ -116,7 +116,15 @@ Making a region fails with a `BadRegion` on a number that's out of range or not 
     polygons[1][0][2]: latitude 91 isn't from -90 to 90
     features[7].geometry.coordinates[0]: the ring has fewer than three different points
 
-The test skips the parts of an outline that are far from the bounds. In an optimized build, making a coast of 200,000 points and walking it to zoom 16 takes 0.1 s, and 10,000 islands of 20 points take about 1 s. It's slower where thousands of long edges or nested rings surround the same tiles.
+### Speed
+The test skips the parts of an outline that are far from the bounds. In an optimized build, making a coast of 200,000 points and walking it to zoom 16 takes 0.1 s, and 10,000 islands of 20 points take about 1 s.
+
+Where many outlines come near the same tiles, as corridors, scattered plots, a comb or a spiral do, a region also lists the edges in each tile as it's made. For 200,000 points that takes about 1 s and 200 MB, or up to 500 MB if the edges are long. Making such a region and walking 3 million tiles of it takes 2 to 4 s, however it's turned, grouped or ordered.
+
+These limits remain:
+- It's slower where thousands of long edges, or of nested or repeated outlines, come near the same tiles.
+- One question about large bounds may look at every polygon in them. With a million polygons, that takes a good part of a second, and so does each of the first few questions of a walk, even one that goes on.
+- Those lists are kept by tile. Other bounds, such as a tile's with a margin, are answered just as exactly, but may take 100 times as long in such a region.
 
 ## What's proved
 These hold for every tile at every zoom. The laws that relate several calls are in proved.stet.
@@ -149,8 +157,8 @@ The proofs stop in three places:
 ### About regions
 A region should leave out no tile that shares area with it, and call no tile full unless it has all of it. Only the parts of that below are proved. They're about the rings that a region holds. That those are the rings that you gave it, and that inside is rightly told from outside, is only tested.
 - `from_polygons` and `from_sides` refuse exactly the input that's listed under [Regions](#regions).
-- Skipping the far parts of an outline never changes an answer. The test says what it would if it tried every edge.
-- Which side of an edge a tile's corner is on is worked out with no rounding, however close it is.
+- Skipping the far parts of an outline, or using a tile's list of edges, never changes an answer. The test says what it would if it tried every edge.
+- Which side of an edge a tile's corner is on is decided exactly, however close it is.
 - Bounds that have any point of the region's outline inside them are never empty.
 - If some bounds are empty, so are all bounds inside them, however thin. The same goes for full.
 
@@ -164,7 +172,7 @@ The prover can't follow rounding through sinh and atan. So these suppose that ea
 - That a tile's degrees are Web Mercator's. They're compared with the textbook formulas.
 - That `enclosing` leads from a tile's bounds back to that tile.
 - That your test is asked about no tile twice, unless it failed there. tests/asking.tests compares its questions with a plain recursion's, at any zoom.
-- That going on is immediate. tests/going_on.tests does it with all but two tiles of the world done.
+- That going on takes no longer for the tiles that are done. tests/going_on.tests does it with all but two tiles of the world done.
 - That a test which edits what it captures, writes a file or changes a port doesn't compile. test/misuse.sh tries each.
 - That a region holds just the rings that you gave it, with their copies past ±180, and that its answers as a whole follow the three rules under [Regions](#regions). tests/model.tests compares them with a slow model in exact fractions, mostly on or within a float of a corner or a side.
 - That a region that's one rectangle within ±180 answers just as that box does.
@@ -172,7 +180,7 @@ The prover can't follow rounding through sinh and atan. So these suppose that ea
 - How GeoJSON is read, and which texts are refused.
 - What the refusals say.
 - The examples above, and those two `must` lines, which test/importer.sh, test/going_on.sh and test/region_importer.sh try from another project.
-- Large walks. test/large_walk.stet counts 228 million tiles, at a few nanoseconds each in an optimized build. test/large_region.stet walks the coast and the islands.
+- Large walks. test/large_walk.stet counts 228 million tiles, at a few nanoseconds each in an optimized build. test/large_region.stet walks the coast and the islands. test/crowded_regions.stet and test/drawn_regions.stet give corridors, grouped islands, combs and spirals ten seconds each.
 
 ## What's checked at run time
 A `Zoom` outside 0 to 31, or a pyramid whose `shallowest` is more than its `deepest`, panics in the code that makes it.
