@@ -23,6 +23,7 @@ There are none.
 - A region of 200,000 points is made and walked in ten seconds at most, whichever way it's turned, grouped or ordered. Thousands of long edges, or of nested or repeated outlines, may be slower.
 - A walk never asks about the tiles above its `root`, and doesn't list them.
 - A walk that goes on asks the test again on its way down from the `root` to the saved tile, even if no tiles turn out to be left. If the test fails there, the walk fails as it would at any tile.
+- README.md's job takes a file that has just a tile for a changed job, since it can't tell which job that was.
 - A pyramid whose `root` is deeper than its `deepest` has no tiles.
 - Making a pyramid whose `shallowest` is more than its `deepest`, or passing a `Zoom` outside 0 to 31, is the caller's bug, and panics. `Zoom.of(n)` tests a number from outside.
 - A quadkey is read exactly as it's given, so one with spaces around it is refused.

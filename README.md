@@ -55,30 +55,34 @@ The test can read stored outlines, from memory, files or a port's `readonly` ope
 If your test isn't sure, have it answer `:partial`. It's asked about the large tiles above `shallowest` too, and an `:empty` there loses all that's below.
 
 ## Going on after a saved tile
-`pyramid.walk(after: tile)` and `pyramid.tiles(test, after: tile)` give the rest of a job: the tiles whose quadkeys come after that one's. The tile is all that you have to save, and `after: none` starts at the beginning. This job stops after 50 tiles, and goes on each time that it's run.
+`pyramid.walk(after: tile)` and `pyramid.tiles(test, after: tile)` give the rest of a job: the tiles whose quadkeys come after that one's. The tile is all that the walk needs, and `after: none` starts at the beginning. This job stops after 50 tiles, and goes on each time that it's run. If its box or its zooms have changed, it says so on standard error, and starts again.
 
 ```stet
 import io
 import local/quadkey { Bounds, Pyramid, Tile }
 
-// An empty file isn't the same as no file, since the world's quadkey is empty.
-fn saved_tile() -> Tile? {
-  key = io.read_text("last_tile") catch io.Error { reason: :missing, .. } { return none }
-  Tile.from_quadkey(key)
+// The file has the job on one line and the quadkey on the next, so a stop can never part them.
+fn saved_tile(job: Str) -> Tile? {
+  saved = io.read_text("last_tile") catch io.Error { reason: :missing, .. } { return none }
+  if saved.strip_prefix("{job}\n") is some(key) { return Tile.from_quadkey(key) }
+  Log.line("The job has changed, so it starts from the beginning.")
+  none
 }
 
 fn main() {
   paris = Bounds(2.22, 48.81, 2.47, 48.91)
-  var walk = Pyramid { shallowest: 10, deepest: 14 }.walk(after: saved_tile())
+  pyramid = Pyramid { shallowest: 10, deepest: 14 }
+  job = "{paris} {pyramid}"  // This has to have everything that decides which tiles are listed.
+  var walk = pyramid.walk(after: saved_tile(job))
   for _ in 0..50 {
     (tile, _) = walk.next(bounds => paris.coverage(bounds)) else break
     Console.print(tile.quadkey())  // Seed it here. Four runs print 50, 50, 37 and no tiles.
-    io.save("last_tile", tile.quadkey())  // Only save a tile once it's finished.
+    io.save("last_tile", "{job}\n{tile.quadkey()}")  // Only save a tile once it's finished.
   }
 }
 ```
 
-Any tile will do, even one that the walk wouldn't give, since only its place in quadkey order counts. One that comes before all of the walk's tiles gives them all, and one that comes after them all gives none. So if the region or the zooms have grown, the new tiles that come before the saved one aren't given.
+Any tile will do, even one that the walk wouldn't give, since only its place in quadkey order counts. One that comes before all of the walk's tiles gives them all, and one that comes after them all gives none. So if the region or the zooms have grown, the new tiles that come before the saved one aren't given. That's why the job saves its box and its pyramid too. For a region, save a hash of its outline in place of the box.
 
 Going on takes no longer for the tiles that are done. Your test is only asked again on the way down from the root to the saved tile, which is at most 32 questions.
 
@@ -179,7 +183,7 @@ The prover can't follow rounding through sinh and atan. So these suppose that ea
 - That each float is rightly turned into a whole number. A region's arithmetic is done on those, and its proofs start from them.
 - How GeoJSON is read, and which texts are refused.
 - What the refusals say.
-- The examples above, and those two `must` lines, which test/importer.sh, test/going_on.sh and test/region_importer.sh try from another project.
+- The examples above, and those two `must` lines, which test/importer.sh, test/going_on.sh, test/changed_job.sh and test/region_importer.sh try from another project.
 - Large walks. test/large_walk.stet counts 228 million tiles, at a few nanoseconds each in an optimized build. test/large_region.stet walks the coast and the islands. test/crowded_regions.stet and test/drawn_regions.stet give corridors, grouped islands, combs and spirals ten seconds each.
 
 ## What's checked at run time
