@@ -21,7 +21,7 @@ fn geometries(items: [Text]) -> Text {
 }
 
 // The region's tiles at zoom 1, or its refusal.
-fn outcome(text: Str) -> Text {
+fn outcome(text: [u8]) -> Text {
   walked(Region.from_geojson(text), 1, 1) catch e { "{e}" }
 }
 
@@ -115,6 +115,16 @@ test "a refusal says where text stops being GeoJSON" {
   expect outcome(polygon("[[[0,1e999]]]")) == "coordinates[0][0][1]: is too large a number"
   expect outcome(polygon(northeast + `,"coordinates":` + southwest))
     == "coordinates: is given twice"
+}
+
+test "text that isn't UTF-8 is refused at its first bad byte" {
+  rest = `te","type":"Polygon","coordinates":[[[0,0],[1,0],[1,1]]]}`
+  latin_1: [u8; 1] = [0xf4]
+  for (start, place) in [(`{"name":"C`, "byte 10"), ("\{\n\"name\":\"C", "line 2, column 10")] {
+    expect outcome(concat([start, latin_1, rest]))
+      == "the text must be JSON in UTF-8, but isn't UTF-8 at {place}"
+    expect outcome("{start}ô{rest}") == "1 partial"
+  }
 }
 
 test "collections nest as deeply as JSON is read, and deeper ones are refused" {
