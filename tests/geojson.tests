@@ -127,6 +127,40 @@ test "text that isn't UTF-8 is refused at its first bad byte" {
   }
 }
 
+// These aren't UTF-8: Latin-1, a stray or a missing continuation, an overlong form, a surrogate,
+// and a number past the last character.
+const bad_bytes: List<List<u8>> = [
+  [0xf4],
+  [0x80],
+  [0xe2, 0x82],
+  [0xc0, 0xaf],
+  [0xed, 0xa0, 0x80],
+  [0xf4, 0x90, 0x80, 0x80],
+]
+
+fn place_in(refusal: Str) -> Text { refusal.cut_text(" at ").1 else "nowhere" }
+
+test "a bad byte gets the place that a slip in syntax would get there" (picks: List<u8>, kind: u8) {
+  pieces = ["\n", "\r\n", "\r", "\t", "1,", `"é",`, `"€𝄞",`, `"\n",`]
+  start = each("", "\u{feff}") + "[" + picks.map(pick => pieces[pick % 8]).join("") + each("", `"ô`)
+  bad = bad_bytes[kind % 6]
+  slip = outcome(concat([start, "\u{1}"]))
+  expect slip.contains("syntax error at")
+  for end in ["", `"]`, "\nx"] {
+    refusal = outcome(concat([start, bad, end, bad_bytes[0]]))
+    expect refusal.contains("UTF-8") and place_in(refusal) == place_in(slip)
+  }
+}
+
+test "whichever byte of a text is damaged, its refusal says where" (at: u8, byte: u8) {
+  var text = copy features([feature("null") + "\n", feature(polygon(northeast))]).bytes
+  position = Int(at) % text.size
+  text[position] = byte
+  _ = Region.from_geojson(text) catch e {
+    expect not e.path.is_empty() or place_in("{e}") != "nowhere" or "{e}".ends_with("ends too soon")
+  }
+}
+
 test "collections nest as deeply as JSON is read, and deeper ones are refused" {
   var text = polygon(northeast)
   for _ in 0..48 { text = geometries([text]) }
