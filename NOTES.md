@@ -33,4 +33,5 @@ There are none.
 - One bad polygon refuses a whole region, and so does one point or line in its GeoJSON. An empty MultiPolygon or collection adds nothing, but a Polygon with no rings is refused.
 - In GeoJSON, a Feature has to have a `geometry`, a FeatureCollection holds only Features, and a GeometryCollection only geometries, which may be collections too.
 - A GeoJSON member that's read, such as `coordinates`, is refused if its object has it twice, since either choice could lose tiles. Members that are ignored may repeat.
+- GeoJSON that isn't UTF-8 is refused for that, even if it has a slip in syntax before the bad byte.
 - GeoJSON has the limits of Stet's JSON reader: the text is under 1 GiB, and what's read is nested at most 100 levels deep.

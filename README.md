@@ -115,10 +115,12 @@ The test is exact for the numbers that you give, with no tolerance:
 - Otherwise it says full if a ray from in there crosses its edges an odd number of times, and empty if not. So an inner ring is a hole, and a ring may cross itself.
 - The region says full if any one polygon does, else partial if any does, else empty. A tile that polygons only cover together is partial.
 
-Making a region fails with a `BadRegion` on a number that's out of range or not finite, a ring with fewer than three different points, a polygon with no rings, a region with no polygons, sides with no area, GeoJSON's points and lines, and text that isn't GeoJSON. Its `path` says where, counting from 0, and a slip in JSON's syntax gets a line and a column.
+Making a region fails with a `BadRegion` on a number that's out of range or not finite, a ring with fewer than three different points, a polygon with no rings, a region with no polygons, sides with no area, GeoJSON's points and lines, and text that isn't GeoJSON. Its `path` says where, counting from 0. A slip in JSON's syntax, or the first byte that isn't UTF-8, gets a byte if it's on the first line, and a line and a column after that. Bytes count from 0, after any byte-order mark. Lines and columns count from 1, and a column is one character.
 
     polygons[1][0][2]: latitude 91 isn't from -90 to 90
     features[7].geometry.coordinates[0]: the ring has fewer than three different points
+    the text must be JSON in UTF-8, but isn't UTF-8 at byte 10
+    the text must be JSON, but has a syntax error at line 2, column 10
 
 ### Speed
 The test skips the parts of an outline that are far from the bounds. In an optimized build, making a coast of 200,000 points and walking it to zoom 16 takes 0.1 s, and 10,000 islands of 20 points take about 1 s.

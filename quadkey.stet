@@ -11,6 +11,7 @@ must terminate
 
 import json
 import math { pi }
+import scan
 
 part src/tile
 part src/interleave

@@ -9,13 +9,30 @@ pub fn Region.from_geojson(text: [u8]) -> Region fails BadRegion {
   read_geojson(text, edit polygons) catch e {
     fail match take e {
       BadRegion(refusal) => refusal
-      json.Error(error) => BadRegion { path: error.path, problem: :not_geojson("{error.reason}") }
+      json.Error(error) => {
+        complaint = if error.cause == :not_json and place_of_bad_byte(text) is some(place) {
+          "must be JSON in UTF-8, but isn't UTF-8 at {place}"
+        } else {
+          "{error.reason}"
+        }
+
+        BadRegion { path: error.path, problem: :not_geojson(complaint) }
+      }
       TooDeep(_) => BadRegion { path: "", problem: :not_geojson("is nested too deeply") }
     }
   }
 
   if polygons.is_empty() { fail BadRegion { path: "", problem: :no_polygons } }
   region_of(polygons)
+}
+
+// Where the text stops being UTF-8, which the JSON reader doesn't say. It's given as that reader
+// gives a slip in syntax, and so a byte-order mark doesn't count.
+fn place_of_bad_byte(given: [u8]) -> Text? {
+  text = given.strip_prefix("\u{feff}") else given
+  at = try text.find_invalid_utf8()
+  place = scan.position(try text[..at].utf8(), at)
+  if place.line == 1 { "byte {at}" } else { "line {place.line}, column {place.column}" }
 }
 
 fn read_geojson(text: [u8], edit polygons: List<List<List<Point>>>) {

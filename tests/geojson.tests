@@ -144,7 +144,7 @@ test "a bad byte gets the place that a slip in syntax would get there" (picks: L
   pieces = ["\n", "\r\n", "\r", "\t", "1,", `"é",`, `"€𝄞",`, `"\n",`]
   start = each("", "\u{feff}") + "[" + picks.map(pick => pieces[pick % 8]).join("") + each("", `"ô`)
   bad = bad_bytes[kind % 6]
-  slip = outcome(concat([start, "\u{1}"]))
+  slip = outcome(concat([start, "\u{1}", `"]`]))
   expect slip.contains("syntax error at")
   for end in ["", `"]`, "\nx"] {
     refusal = outcome(concat([start, bad, end, bad_bytes[0]]))
