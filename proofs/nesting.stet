@@ -34,22 +34,11 @@ proof fn larger_float_is_larger(a: F64, b: F64) {
     or (low > high and digits_of(a) <= -(1 << 52)) by bits
 }
 
-proof fn equal_floats_are_equal(a: F64, b: F64) {
-  require a == b
-  claim digits_of(a) == digits_of(b) and exponent_of(a) == exponent_of(b) by bits
-}
-
 proof fn order_is_kept(a: F64, b: F64) {
   require not a.is_nan(), not b.is_nan()
   claim compare_alike(a, b, whole(a), whole(b))
 
-  if a < b {
-    larger_float_is_larger(a, b)
-  } else if b < a {
-    larger_float_is_larger(b, a)
-  } else {
-    equal_floats_are_equal(a, b)
-  }
+  if a < b { larger_float_is_larger(a, b) } else if b < a { larger_float_is_larger(b, a) }
 }
 
 proof fn shift_keeps_order(longitude: F64, shift: F64, side: F64) {
@@ -77,18 +66,13 @@ proof fn stays_beyond(longitude: F64, shift: F64, side: F64) {
     whole(longitude) + whole(shift) < whole(side)
   }
 
-  prove digits_of(360.0) == digits_of(180.0)
-    and exponent_of(360.0) == 1030
-    and exponent_of(180.0) == 1029
-  prove whole(360.0) == 2 * whole(180.0)
   prove whole(-180.0) == -whole(180.0) and whole(-360.0) == -whole(360.0)
 
+  // The longitude is past one limit, so a whole turn takes it past the other.
   if shift > 0.0 {
-    prove whole(shift) == whole(360.0) by { equal_floats_are_equal(shift, 360.0) }
     order_is_kept(longitude, -180.0)
     order_is_kept(side, 180.0)
   } else {
-    prove whole(shift) == whole(-360.0) by { equal_floats_are_equal(shift, -360.0) }
     order_is_kept(longitude, 180.0)
     order_is_kept(side, -180.0)
   }

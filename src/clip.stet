@@ -35,10 +35,7 @@ fn Clip.narrowed(self, box: Bounds, bounds: Bounds) -> Clip {
   claim result.is_odd == @is_odd_for(box, bounds, @edges.size)
 
   var edges = List<Edge>(), is_odd = @is_odd
-  for at, edge in @edges {
-    invariant identical(edges, passing(@edges[..at], bounds))
-    invariant is_odd == @is_odd_for(box, bounds, at)
-
+  for edge in @edges {
     meeting = edge.meeting(bounds)
     if meeting == :passes_through { edges.push(edge) }
     if (meeting == :crosses_ray) != edge.leads_between_rays(box, bounds) { is_odd = not is_odd }

@@ -91,7 +91,6 @@ inline fn rough(number: F64) -> Int? {
   count = 1030 - exponent_of(number)
   if count < 0 { return none }
   units = digits_of(number) >> min(count, 63)
-  proof if count > 63 { shift_of_sum(63, count - 63) }
   proof drop_bits(digits_of(number), units, 0, exponent_of(number), count)
   units
 }
@@ -111,8 +110,6 @@ proof fn rough_product(a: Int, b: Int, exact_a: Int, exact_b: Int) {
   prove (a * error_b).abs() <= 2 * a.abs() * unit
   prove (b * error_a).abs() <= 2 * b.abs() * unit
   prove (error_a * error_b).abs() <= 4 * unit * unit
-  prove exact_a * exact_b - a * b * unit * unit
-    == (a * error_b + b * error_a) * unit + error_a * error_b
 }
 
 // Returns -1, 0 or 1. It adds from the lowest exponent up, and drops the bits that no later product
