@@ -128,7 +128,7 @@ The test skips the parts of an outline that are far from the bounds. In an optim
 Where many outlines come near the same tiles, as corridors, scattered plots, a comb or a spiral do, a region also lists the edges in each tile as it's made. For 200,000 points that takes about 1 s and 200 MB, or up to 500 MB if the edges are long. Making such a region and walking 3 million tiles of it takes 2 to 4 s, however it's turned, grouped or ordered.
 
 These limits remain:
-- It's slower where thousands of long edges, or of nested or repeated outlines, come near the same tiles.
+- It's slower where thousands of long edges, or of nested or repeated outlines, come near the same tiles. Edges are long if hundreds of others pass within their boxes. So 10,000 slanted strips, a thousandth of a degree apart and with edges of half a degree, take about 14 s to zoom 16.
 - One question about large bounds may look at every polygon in them. With a million polygons, that takes a good part of a second, and so does each of the first few questions of a walk, even one that goes on.
 - Those lists are kept by tile. Other bounds, such as a tile's with a margin, are answered just as exactly, but may take 100 times as long in such a region.
 
