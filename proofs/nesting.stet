@@ -120,12 +120,29 @@ spec fn WholeEdge.meeting(self, box: WholeBox) -> Meeting {
   if @low_y <= box.south { :crosses_ray } else { :misses }
 }
 
+proof fn edge_box_compares_alike(edge: Edge, bounds: Bounds) {
+  require bounds.is_proper(), edge.is_proper()
+
+  spec box = edge.box()
+  spec ends = edge.whole()
+  spec sides = bounds.whole()
+
+  claim (box.west < bounds.east) == (min(ends.low_x, ends.high_x) < sides.east)
+  claim (bounds.east <= box.west) == (sides.east <= min(ends.low_x, ends.high_x))
+  claim (bounds.west < box.east) == (sides.west < max(ends.low_x, ends.high_x))
+
+  shift_keeps_order(edge.low.0, edge.shift, bounds.west)
+  shift_keeps_order(edge.low.0, edge.shift, bounds.east)
+  shift_keeps_order(edge.high.0, edge.shift, bounds.west)
+  shift_keeps_order(edge.high.0, edge.shift, bounds.east)
+}
+
+proof fn corner_is_on_same_side(edge: Edge, x: F64, y: F64) {
+  claim edge.side_of((x, y)) == sign(edge.whole().side(whole(x), whole(y)))
+}
+
 proof fn edge_meets_alike(edge: Edge, bounds: Bounds) {
-  require bounds.is_proper()
-  require is_in_range(edge.low),
-    is_in_range(edge.high),
-    is_shift(edge.shift),
-    edge.low.1 <= edge.high.1
+  require bounds.is_proper(), edge.is_proper()
   claim edge.meeting(bounds) == edge.whole().meeting(bounds.whole())
 
   order_is_kept(edge.low.0, edge.high.0)
@@ -135,10 +152,19 @@ proof fn edge_meets_alike(edge: Edge, bounds: Bounds) {
   order_is_kept(edge.low.1, bounds.south)
   order_is_kept(edge.low.1, bounds.north)
   order_is_kept(edge.high.1, bounds.south)
-  shift_keeps_order(edge.low.0, edge.shift, bounds.west)
-  shift_keeps_order(edge.low.0, edge.shift, bounds.east)
-  shift_keeps_order(edge.high.0, edge.shift, bounds.west)
-  shift_keeps_order(edge.high.0, edge.shift, bounds.east)
+  edge_box_compares_alike(edge, bounds)
+
+  // These keep the search short. An importer proves this too, and doesn't get proofs/found.
+  leans_east = edge.low.0 < edge.high.0
+  corner_is_on_same_side(edge, bounds.west, if leans_east { bounds.north } else { bounds.south })
+  corner_is_on_same_side(edge, bounds.east, if leans_east { bounds.south } else { bounds.north })
+  prove if not edge.box().overlaps(bounds) {
+    edge.meeting(bounds) == edge.whole().meeting(bounds.whole())
+  }
+
+  prove if edge.box().overlaps(bounds) and leans_east {
+    edge.meeting(bounds) == edge.whole().meeting(bounds.whole())
+  }
 }
 
 // Whether a point is east of the outer box, and between its ray and the inner one's.

@@ -52,33 +52,44 @@ fn comes_round(longitude: F64, shift: F64) -> Bool {
 }
 
 fn exact_sum(longitude: F64, shift: F64) -> F64 {
-  proved require comes_round(longitude, shift)
-  claim not result.is_nan() and whole(result) == whole(longitude) + whole(shift)
+  claim if comes_round(longitude, shift) {
+    not result.is_nan() and whole(result) == whole(longitude) + whole(shift)
+  }
 
   scale = if exponent_of(longitude) == 1030 { 2 } else { 1 }
-  prove 1029 <= exponent_of(longitude) <= 1030 and exponent_of(shift) == 1030 by bits
-  prove -(1 << 53) < scale * digits_of(longitude) + 2 * digits_of(shift) < 1 << 53 by bits
-  proof shift_of_sum(1029, exponent_of(longitude) - 1029)
-  prove 1 << (exponent_of(longitude) - 1029) == scale
-  prove whole(longitude) == scale * digits_of(longitude) * (1 << 1029)
-  prove whole(shift) == 2 * digits_of(shift) * (1 << 1029)
-  float_of(scale * digits_of(longitude) + 2 * digits_of(shift))
+  units = scale * digits_of(longitude) + 2 * digits_of(shift)
+  proof if comes_round(longitude, shift) {
+    prove 1029 <= exponent_of(longitude) <= 1030 and exponent_of(shift) == 1030 by bits
+    prove -(1 << 53) < units < 1 << 53 by bits
+    shift_of_sum(1029, exponent_of(longitude) - 1029)
+    prove 1 << (exponent_of(longitude) - 1029) == scale
+    prove whole(longitude) == scale * digits_of(longitude) * (1 << 1029)
+    prove whole(shift) == 2 * digits_of(shift) * (1 << 1029)
+  }
+
+  float_of(units)
 }
 
 // Takes a number in units of 2^-45.
 fn float_of(units: Int) -> F64 {
-  proved require -(1 << 53) < units < 1 << 53
-  claim not result.is_nan() and whole(result) == units * (1 << 1029)
+  require -(1 << 55) < units < 1 << 55
+
+  spec fits = -(1 << 53) < units < 1 << 53
+  claim if fits { not result.is_nan() and whole(result) == units * (1 << 1029) }
 
   if units == 0 { return 0.0 }
   magnitude = u64(units.abs())
-  zeros = Int(magnitude.leading_zeros()) - 11
+  zeros = Int(magnitude.leading_zeros())
   sign_bit: u64 = if units < 0 { 1 << 63 } else { 0 }
-  number = F64.from_bits(sign_bit + (u64(1029 - zeros) << 52) + (magnitude << zeros))
-  prove not number.is_nan()
-    and exponent_of(number) == 1029 - zeros
-    and digits_of(number) == units << zeros by bits
-  proof shift_of_sum(zeros, 1029 - zeros)
+  number = F64.from_bits(sign_bit + (u64(1040 - zeros) << 52) + ((magnitude <<% zeros) >> 11))
+  proof if fits {
+    prove zeros >= 11
+      and not number.is_nan()
+      and exponent_of(number) == 1040 - zeros
+      and digits_of(number) == units << (zeros - 11) by bits
+    shift_of_sum(zeros - 11, 1040 - zeros)
+  }
+
   number
 }
 
