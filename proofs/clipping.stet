@@ -85,7 +85,6 @@ proof fn edge_outside_clip(edge: Edge, box: Bounds, bounds: Bounds) {
   claim ((edge.meeting(box) == :crosses_ray) != (edge.meeting(bounds) == :crosses_ray))
     == edge.leads_between_rays(box, bounds)
 
-  edge_meets_alike(edge, box)
   edge_meets_alike(edge, bounds)
   edge_leads_alike(edge, box, bounds)
   order_is_kept(edge.low.1, edge.high.1)
