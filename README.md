@@ -40,7 +40,7 @@ For a country, use a [region](#regions), as demo/main.stet does.
 Tiles can be keys of a Map, and `<` is quadkey order. A point between two tiles belongs to the one that's east or south of it, and the world's east and south edges belong to the last column and row.
 
 ## Walks
-`Pyramid { deepest, shallowest, root }` says which tiles to choose from. It has the whole world from zoom 0 unless you give the last two, and `shallowest` mustn't be more than `deepest`. Your coverage test gets a tile's bounds, and answers:
+`Pyramid { deepest, shallowest, root }` says which tiles to choose from. It has the whole world from zoom 0 unless you give the last two, and `shallowest` mustn't be more than `deepest`. A walk neither lists nor asks about the tiles above its `root`. Your coverage test gets a tile's bounds, and answers:
 
 | Answer | The tile | What's below it |
 |-|-|-|
@@ -115,7 +115,7 @@ The test is exact for the numbers that you give, with no tolerance:
 - Otherwise it says full if a ray from in there crosses its edges an odd number of times, and empty if not. So an inner ring is a hole, and a ring may cross itself.
 - The region says full if any one polygon does, else partial if any does, else empty. A tile that polygons only cover together is partial.
 
-Making a region fails with a `BadRegion` on a number that's out of range or not finite, a ring with fewer than three different points, a polygon with no rings, a region with no polygons, sides with no area, GeoJSON's points and lines, and text that isn't GeoJSON. Its `path` says where, counting from 0. A slip in JSON's syntax, or the first byte that isn't UTF-8, gets a byte if it's on the first line, and a line and a column after that. Bytes count from 0, after any byte-order mark. Lines and columns count from 1, and a column is one character.
+Making a region fails with a `BadRegion` on a number that's out of range or not finite, a ring with fewer than three different points, a polygon with no rings, a region with no polygons, sides with no area, GeoJSON's points and lines, and text that isn't GeoJSON. One such fault refuses the whole region. Its `path` says where, counting from 0. A slip in JSON's syntax, or the first byte that isn't UTF-8, gets a byte if it's on the first line, and a line and a column after that. Bytes count from 0, after any byte-order mark. Lines and columns count from 1, and a column is one character.
 
     polygons[1][0][2]: latitude 91 isn't from -90 to 90
     features[7].geometry.coordinates[0]: the ring has fewer than three different points
@@ -189,4 +189,4 @@ The prover can't follow rounding through sinh and atan. So these suppose that ea
 - Large walks. test/large_walk.stet counts 228 million tiles, at a few nanoseconds each in an optimized build. test/large_region.stet walks the coast and the islands. test/crowded_regions.stet and test/drawn_regions.stet give corridors, grouped islands, combs and spirals ten seconds each.
 
 ## What's checked at run time
-A `Zoom` outside 0 to 31, or a pyramid whose `shallowest` is more than its `deepest`, panics in the code that makes it.
+A `Zoom` outside 0 to 31, or a pyramid whose `shallowest` is more than its `deepest`, panics in the code that makes it. Use `Zoom.of(n)` to test a number from outside.
