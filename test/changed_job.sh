@@ -94,6 +94,15 @@ printf 1202200110111 > last_tile
 finish ./job
 test "$(wc -l < tiles)" -eq 137 && noticed || fail "a tile that was saved alone was trusted"
 
+# A saved quadkey that's damaged stops the job, and is left for someone to look at.
+rm last_tile
+./job > /dev/null
+printf '%s\n12x' "$(head -n 1 last_tile)" > damaged
+cp damaged last_tile
+if ./job > part 2> log; then fail "a damaged quadkey was accepted"; fi
+grep -q "byte 2 of the quadkey isn't a digit from 0 to 3" log || fail "the job said: $(cat log)"
+test ! -s part && cmp -s damaged last_tile || fail "the job went on from a damaged quadkey"
+
 # The world's quadkey is empty, and is still a saved tile.
 rm last_tile
 finish ./any 2.22 48.81 2.47 48.91 0 0

@@ -62,3 +62,16 @@ test "a box may reach the poles, where there are no tiles" {
   expect Bounds(-180.0, max_latitude, 180.0, 90.0).coverage(world.bounds()) == :empty
   expect Bounds(-180.0, -90.0, 180.0, -max_latitude).coverage(world.bounds()) == :empty
 }
+
+test "a box with the map's edge rounded outward is in no tile, and fills them all" {
+  box = Bounds(-180.0, -85.051129, 180.0, 85.051129)
+  expect Tile.enclosing(box) is none
+  expect Tile.at_point(2, 0.0, 85.051129) fails :latitude(_)
+
+  var walk = Pyramid { deepest: 2 }.walk()
+  for _ in 0..21 {
+    expect walk.next(bounds => box.coverage(bounds)) is some((_, :full))
+  }
+
+  expect walk.next(bounds => box.coverage(bounds)) is none
+}

@@ -117,6 +117,11 @@ test "a refusal says where text stops being GeoJSON" {
     == "coordinates: is given twice"
 }
 
+test "a geometry that's given twice is refused, even if both are null" {
+  expect outcome(features([feature(`null,"geometry":null`)]))
+    == "features[0].geometry: is given twice"
+}
+
 test "text that isn't UTF-8 is refused at its first bad byte" {
   rest = `te","type":"Polygon","coordinates":[[[0,0],[1,0],[1,1]]]}`
   latin_1: [u8; 1] = [0xf4]
@@ -125,6 +130,14 @@ test "text that isn't UTF-8 is refused at its first bad byte" {
       == "the text must be JSON in UTF-8, but isn't UTF-8 at {place}"
     expect outcome("{start}ô{rest}") == "1 partial"
   }
+}
+
+test "a bad byte is reported ahead of an earlier slip in syntax" {
+  start = `{"a":1,,` + "\n" + `"b":"`
+  latin_1: [u8; 1] = [0xf4]
+  expect outcome(concat([start, latin_1, `"}`]))
+    == "the text must be JSON in UTF-8, but isn't UTF-8 at line 2, column 6"
+  expect outcome(start + `o"}`) == "the text must be JSON, but has a syntax error at byte 7"
 }
 
 // These aren't UTF-8: Latin-1, a stray or a missing continuation, an overlong form, a surrogate,

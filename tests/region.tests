@@ -60,6 +60,12 @@ test "a ring along one line has no area, but makes the tiles that it passes thro
   expect walked(of_ring([(-1.0, 0.0), (0.0, 0.0), (1.0, 0.0)]), 0, 1) == "world partial"
 }
 
+test "a region that's north of the map has no tiles, but answers for other bounds" {
+  region = of_ring([(0.0, 86.0), (10.0, 86.0), (10.0, 89.0)])
+  expect walked(region, 0, 31) == ""
+  expect region.coverage(Bounds(8.0, 86.5, 9.0, 87.0)) == :full
+}
+
 test "a ring needs three different points" {
   a = (0.0, 0.0)
   b = (1.0, 1.0)

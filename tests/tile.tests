@@ -36,3 +36,13 @@ test "a tile contains itself and what's below it" {
   expect not tile.contains(Tile(4, 8, 11)) and not tile.contains(Tile(4, 7, 12))
   expect not Tile(1, 0, 0).contains(Tile.world())
 }
+
+test "tiles are keys of a Map, however they're named" {
+  keys = ["", "0", "00", "2", "20", "213"]
+  var names = Map.of(keys, key => (Tile.from_quadkey(key), copy key))
+  expect names.size == 6
+
+  names[Tile(3, 3, 5)] = "3/3/5"
+  expect names.size == 6
+  expect names.values() == ["", "0", "00", "2", "20", "3/3/5"]
+}

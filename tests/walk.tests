@@ -24,6 +24,31 @@ test "the smallest walks" {
   expect Pyramid { deepest: 1, root: Tile(2, 0, 0) }.tiles(_ => :full).is_empty()
 }
 
+test "a pyramid has the tiles that are in its root and at its zooms" {
+  pyramid = Pyramid { shallowest: 3, deepest: 4, root: Tile.from_quadkey("12") }
+  for key in ["120", "1203"] { expect pyramid.has(Tile.from_quadkey(key)) }
+  for key in ["", "1", "12", "12030", "130"] { expect not pyramid.has(Tile.from_quadkey(key)) }
+}
+
+test "a copy of a walk goes on by itself" {
+  var walk = Pyramid { deepest: 1 }.walk()
+  for key in ["", "0"] {
+    expect walk.next(_ => :full) == (Tile.from_quadkey(key), :full)
+  }
+
+  var other = copy walk
+  for key in ["1", "2", "3"] {
+    expect walk.next(_ => :full) == (Tile.from_quadkey(key), :full)
+  }
+
+  expect walk.next(_ => :full) is none
+  for key in ["1", "2", "3"] {
+    expect other.next(_ => :full) == (Tile.from_quadkey(key), :full)
+  }
+
+  expect other.next(_ => :full) is none
+}
+
 test "a pyramid with impossible zooms is the caller's bug, and panics" {
   sim.allow_panics(1)
   (shallowest, deepest) = each((3, 2), (-1, 2), (0, 32))
