@@ -185,7 +185,7 @@ The prover can't follow rounding through sinh and atan. So these suppose that ea
 - That each float is rightly turned into a whole number. A region's arithmetic is done on those, and its proofs start from them.
 - How GeoJSON is read, and which texts are refused.
 - What the refusals say.
-- The examples above, and those two `must` lines, which test/importer.sh, test/going_on.sh, test/changed_job.sh and test/region_importer.sh try from another project.
+- The examples above, and those two `must` lines, which test/importer.sh, test/going_on_importer.sh, test/job.sh and test/region_importer.sh try from another project.
 - Large walks. test/large_walk.stet counts 228 million tiles, at a few nanoseconds each in an optimized build. test/large_region.stet walks the coast and the islands. test/crowded_regions.stet and test/drawn_regions.stet give corridors, grouped islands, combs and spirals ten seconds each.
 
 ## What's checked at run time

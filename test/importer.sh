@@ -1,16 +1,9 @@
 #!/bin/sh
 # Uses the package from a project of its own, as README.md says to.
-set -eu
-
-package=$PWD
-project=$(mktemp -d)
-trap 'rm -rf "$project"' EXIT
-cd "$project"
-cp "$package/package.stet" .
-stet add "$package" local/quadkey
+. test/support/project.sh
 
 # README.md's first example prints what its comments say.
-sed -n '/^## /q; /^```stet$/,/^```$/p' "$package/README.md" | grep -v '^```' > main.stet
+readme_block quadkey stet > main.stet
 stet run main.stet > printed
 head -n 4 printed > first
 diff - first <<'END'

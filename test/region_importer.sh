@@ -1,17 +1,9 @@
 #!/bin/sh
-# Uses regions from a project of its own. It's apart from importer.sh so that the two run at once.
-set -eu
-
-package=$PWD
-project=$(mktemp -d)
-trap 'rm -rf "$project"' EXIT
-cd "$project"
-cp "$package/package.stet" .
-stet add "$package" local/quadkey
+# Uses regions from a project of its own.
+. test/support/project.sh
 
 # README.md's example of a region prints what its comment says.
-sed -n '/^## Regions$/,$p' "$package/README.md" | sed -n '/^```stet$/,/^```$/p' | grep -v '^```' \
-  > main.stet
+readme_block Regions stet > main.stet
 echo '{"type":"Polygon","coordinates":[[[177,-19],[182,-19],[182,-16],[177,-16]]]}' > fiji.geojson
 stet run main.stet > printed
 printf '200\n311\n' | diff - printed

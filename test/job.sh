@@ -1,20 +1,6 @@
 #!/bin/sh
-# Changes README.md's job between runs, in a project of its own.
-set -eu
-
-package=$PWD
-project=$(mktemp -d)
-trap 'rm -rf "$project"' EXIT
-cd "$project"
-cp "$package/package.stet" .
-stet add "$package" local/quadkey
-sed -n '/^## Going on/,/^## Regions$/p' "$package/README.md" | sed -n '/^```stet$/,/^```$/p' \
-  | grep -v '^```' > readme
-
-fail() {
-  echo "$1" >&2
-  exit 1
-}
+# Runs README.md's job in parts, and changes it, damages its file and kills it between them.
+. test/support/project.sh
 
 # Runs a job until it lists nothing more. Its tiles go to `tiles`, and what each run says goes to
 # `said`, after that run's number.
@@ -35,13 +21,22 @@ noticed() {
   test "$(wc -l < said)" -eq 1 && grep -q '^1 .*changed' said
 }
 
+readme_block "Going on after a saved tile" stet > readme
 cp readme main.stet
 stet build main.stet --dev -o job
 sed 's/deepest: 14/deepest: 15/' readme > main.stet
 stet build main.stet --dev -o deeper
 
-finish ./job
-test ! -s said || fail "a job that's unchanged said: $(cat said)"
+# The job prints what its comment says, and its runs together have each tile once.
+for size in 50 50 37 0; do
+  ./job > part 2> log
+  test "$(wc -l < part)" -eq $size || fail "a run listed $(wc -l < part) tiles, and not $size"
+  test ! -s log || fail "a job that's unchanged said: $(cat log)"
+  cat part >> parts
+done
+LC_ALL=C sort -c -u parts
+
+# Once it's made deeper, it starts again.
 finish ./deeper
 test "$(wc -l < tiles)" -eq 482 || fail "the deeper job listed $(wc -l < tiles) tiles, and not 482"
 test "$(head -n 1 tiles)" = 1202200110

@@ -1,27 +1,7 @@
 #!/bin/sh
-# Stops a job and goes on, from a project of its own. It's apart from importer.sh so that the two
-# run at once.
-set -eu
-
-package=$PWD
-project=$(mktemp -d)
-trap 'rm -rf "$project"' EXIT
-cd "$project"
-cp "$package/package.stet" .
-stet add "$package" local/quadkey
-
-# README.md's job prints what its comment says, and its runs together have each tile once.
-sed -n '/^## Going on/,/^## Regions$/p' "$package/README.md" | sed -n '/^```stet$/,/^```$/p' \
-  | grep -v '^```' > main.stet
-stet build main.stet --dev -o job
-for size in 50 50 37 0; do
-  ./job > part
-  test "$(wc -l < part)" -eq $size
-  cat part >> parts
-done
-LC_ALL=C sort -c -u parts
-
 # A program that mustn't panic or loop forever can go on after any tile, or none.
+. test/support/project.sh
+
 cat > main.stet <<'END'
 must not panic
 must terminate
