@@ -1,10 +1,12 @@
-// A region of 200,000 points and no long edges is made and walked in ten seconds, however it's
-// turned, grouped or ordered, and wherever it is. Give this a number to draw other regions.
+// A region of 200,000 points and no long edges is made, and a few million of its tiles are walked,
+// in ten seconds. That's so however it's turned, grouped or ordered, and wherever it is. Give this
+// a number to draw other regions.
 
 import math { tau }
-import quadkey { Point, Zoom }
+import quadkey { Point, Pyramid, Region, Zoom }
 import random { Rng }
-import ./timed { Rings, comb, corridors, count_tiles, grouped, islands, spiral, teeth }
+import ./support/shapes { Rings, comb, corridors, grouped, islands, spiral, teeth, there_and_back }
+import ./support/timing { TimeLimit }
 
 // Each is walked to the zoom at which it has a few million tiles.
 table Kind  | deepest: Zoom {
@@ -44,7 +46,7 @@ fn road(edit rng: Rng) -> List<Point> {
     point
   })
 
-  timed.there_and_back(points, 0.01)
+  there_and_back(points, 0.01)
 }
 
 fn ring_road(edit rng: Rng) -> Rings {
@@ -70,7 +72,7 @@ fn rearranged(rings: Rings, angle: F64, middle: Point, edit rng: Rng) -> Rings {
 
 fn main() -> u8 {
   var rng = random.new(Env.args().first()?.to_u64() else 1), status: u8 = 0
-  limit = timed.time_limit()
+  limit = TimeLimit.for_this_machine()
   for kind in Kind.all {
     degrees = rng.below(360)
     middle = (F64(rng.below(3) - 1) * 180.0, F64(rng.below(81) - 40))
@@ -83,7 +85,8 @@ fn main() -> u8 {
     polygons = outlines.chunks(size).map(group => group.flat_map(outline => outline))
 
     name = "{kind}, {size} to a polygon, turned {degrees}° about {middle}"
-    counts = count_tiles(name, polygons, 12, kind.deepest, limit) catch e {
+    pyramid = Pyramid { shallowest: 12, deepest: kind.deepest }
+    counts = limit.count_tiles(name, pyramid, () => Region.from_polygons(polygons)) catch e {
       Log.line("{e}")
       status = 1
       continue

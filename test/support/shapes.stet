@@ -1,14 +1,21 @@
-// Outlines of 200,000 points, and a walk that has to finish in time. The scripts share them.
+// Outlines of 200,000 points, for the scripts that time regions.
 
 import math { tau }
-import quadkey { Point, Pyramid, Region, Zoom }
-import unix { Process }
+import quadkey { Point }
 
 pub type Rings = List<List<Point>>
 
 // Goes through the points, and then back through them, `width` degrees to the east.
 pub fn there_and_back(points: [Point], width: F64) -> List<Point> {
   points + points.reversed().map(point => (point.0 + width, point.1))
+}
+
+pub fn coast() -> List<Point> {
+  List.filled_by(200_000, i => {
+    a = tau * F64(i) / 200_000.0
+    r = 4.0 + 0.5 * (17.0 * a).sin() + 0.05 * (411.0 * a).sin() + 0.005 * (9001.0 * a).sin()
+    (2.0 + r * a.cos(), 46.0 + r * a.sin())
+  })
 }
 
 pub fn corridors() -> Rings {
@@ -24,7 +31,8 @@ pub fn corridors() -> Rings {
   })
 }
 
-// Those that are together in the list are far apart. No two are in one tile of zoom 12.
+// They're about 10 km across, and no two are in one tile of zoom 12. Those that are together in the
+// list are far apart.
 pub fn islands() -> Rings {
   List.filled_by(10_000, at => List.filled_by(20, i => {
     n = 7919 * at % 10_000
@@ -58,39 +66,4 @@ fn spiral_arm(farther: F64) -> List<Point> {
 // Makes a polygon of each `size` rings.
 pub fn grouped(rings: Rings, size: Int) -> List<Rings> {
   rings.chunks(size).map(group => copy group)
-}
-
-// This leaves out the time that other scripts take from this one.
-fn cpu_time() -> Duration { Duration.from_ms(Process.read_clock(:thread) / 1_000_000) }
-
-// Ten seconds, on a machine where the islands take 1.5 as a polygon each, or on a faster one.
-pub fn time_limit() -> Duration {
-  start = cpu_time()
-  _ = count_tiles("plain islands", grouped(islands(), 1), 12, 16, 60s)
-  max(10s, (cpu_time() - start) * 100 / 15)
-}
-
-pub data TooSlow { name: Text, tiles: Int, limit: Duration }
-
-// Makes the region, and counts its tiles at each zoom. It fails as soon as the time is up.
-pub fn count_tiles(
-  name: Str,
-  polygons: [Rings],
-  shallowest: Zoom,
-  deepest: Zoom,
-  limit: Duration,
-) -> List<Int> {
-  start = cpu_time()
-  region = Region.from_polygons(polygons)
-  var counts = List.filled(deepest + 1 - shallowest, 0)
-  var walk = Pyramid { shallowest, deepest }.walk()
-  while walk.next(bounds => region.coverage(bounds)) is some((tile, _)) {
-    counts[tile.zoom - shallowest] += 1
-    if counts.sum() % 1000 == 0 and cpu_time() - start > limit {
-      fail TooSlow { name, tiles: counts.sum(), limit }
-    }
-  }
-
-  Console.print("{name}: {counts.sum().with_commas()} tiles in {cpu_time() - start}")
-  counts
 }
