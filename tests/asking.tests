@@ -1,7 +1,7 @@
 // What a walk asks its test. These tests use a port, which the proofs about walks leave out.
 
 import quadkey { Bounds, Coverage, Pyramid, Tile, max_zoom }
-import ./helpers { Pick, key_of }
+import ./helpers { Pick, collect_keys, key_of }
 
 port Outlines {
   coverage(key: Str) readonly -> Coverage
@@ -20,13 +20,8 @@ data Outcome { asked: List<Text> = [], listed: List<(Text, Coverage)> = [] }
 
 fn walk_all(pyramid: Pyramid, answers: Map<Text, Coverage>, after: Tile? = none) -> Outcome {
   with Outlines = StoredAnswers { answers } {
-    var outcome = Outcome {}, walk = pyramid.walk(after)
-    while walk.next(stored_coverage) is some((tile, coverage)) {
-      outcome.listed.push((tile.quadkey(), coverage))
-    }
-
-    outcome.asked = Outlines.coverage.calls.map(call => call.args.key)
-    outcome
+    listed = collect_keys(pyramid.walk(after), stored_coverage)
+    Outcome { asked: Outlines.coverage.calls.map(call => call.args.key), listed }
   }
 }
 

@@ -1,5 +1,5 @@
 import quadkey { Bounds, Coverage, Pyramid, Tile, max_latitude }
-import ./helpers { Pick }
+import ./helpers { Pick, collect }
 
 type Side = west | south | east | north
 
@@ -28,10 +28,8 @@ fn neighbor(tile: Tile, side: Side) -> Tile? {
 
 // What a walk under the box's test gives at one zoom.
 fn found_at(box: Bounds, tile: Tile) -> List<(Tile, Coverage)> {
-  var walk = Pyramid { shallowest: tile.zoom, deepest: tile.zoom }.walk()
-  var found = List<(Tile, Coverage)>()
-  while walk.next(bounds => box.coverage(bounds)) is some(item) { found.push(item) }
-  found
+  pyramid = Pyramid { shallowest: tile.zoom, deepest: tile.zoom }
+  collect(pyramid.walk(), bounds => box.coverage(bounds))
 }
 
 test "a box that's exactly a tile fills it, and leaves its neighbors empty" (pick: Pick) {
@@ -68,10 +66,6 @@ test "a box with the map's edge rounded outward is in no tile, and fills them al
   expect Tile.enclosing(box) is none
   expect Tile.at_point(2, 0.0, 85.051129) fails :latitude(_)
 
-  var walk = Pyramid { deepest: 2 }.walk()
-  for _ in 0..21 {
-    expect walk.next(bounds => box.coverage(bounds)) is some((_, :full))
-  }
-
-  expect walk.next(bounds => box.coverage(bounds)) is none
+  found = collect(Pyramid { deepest: 2 }.walk(), bounds => box.coverage(bounds))
+  expect found.map(((_, coverage)) => coverage) == List.filled(21, Coverage.full)
 }

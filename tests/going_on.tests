@@ -1,12 +1,12 @@
 // Walks that go on after a saved tile.
 
 import quadkey { Bounds, Coverage, Pyramid, Region, Tile, max_zoom }
+import ./helpers { collect }
 
 // What's left after the tile with this key, as in "2 partial". A list has to have the same tiles.
 fn rest(pyramid: Pyramid, key: Str, test: readonly fn(Bounds) -> Coverage) -> List<Text> {
   after = Tile.from_quadkey(key)
-  var walk = pyramid.walk(after), found = List<(Tile, Coverage)>()
-  while walk.next(test) is some(item) { found.push(item) }
+  found = collect(pyramid.walk(after), test)
   expect pyramid.tiles(test, after) == found.map(((tile, _)) => tile)
   found.map(((tile, coverage)) => "{tile.quadkey()} {coverage}")
 }

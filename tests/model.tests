@@ -4,7 +4,7 @@
 import big { Integer }
 import quadkey { Bounds, Coverage, Point, Pyramid, Region, Tile }
 import random { Rng }
-import ./helpers { Pick, rectangle }
+import ./helpers { Pick, collect, rectangle }
 
 // Degrees times 2^1127, which is an even number for every float.
 fn scaled(degrees: F64) -> Integer {
@@ -159,7 +159,7 @@ test "a region answers as the model does" (seed: u32) {
   }
 }
 
-test "so does one with enough polygons, rings and edges for most to be skipped" (seed: u32) {
+test "a region answers as the model does when its index skips most of its outline" (seed: u32) {
   var rng = random.new(seed)
   wide = Grid { origin: (180.0, 0.0), step: (4.0, 4.0) }
   small = List.filled_by(1 + rng.below(30), _ => {
@@ -186,7 +186,9 @@ test "so does one with enough polygons, rings and edges for most to be skipped" 
   }
 }
 
-test "so does one with enough outlines in one place to be cut into cells" (seed: u32) {
+test "a region answers as the model does when it's crowded enough to be cut into cells" (
+  seed: u32,
+) {
   var rng = random.new(seed)
   grid = grids[rng.below(grids.size)]
   rings = List.filled_by(60, _ => grid.draw_ring(edit rng))
@@ -198,7 +200,9 @@ test "so does one with enough outlines in one place to be cut into cells" (seed:
   }
 }
 
-test "so does one whose edge is within a few floats of a corner" (seed: u32) {
+test "a region answers as the model does when an edge is within a few floats of a corner" (
+  seed: u32,
+) {
   var rng = random.new(seed)
   a = (rng.float() * 720.0 - 360.0, rng.float() * 80.0)
   b = (rng.float() * 720.0 - 360.0, rng.float() * -80.0)
@@ -248,7 +252,5 @@ test "a walk of a region gives the tiles that asking about each alone accepts" (
     if coverage != :empty { expected.push((tile, coverage)) }
   }
 
-  var walk = pyramid.walk(), found = List<(Tile, Coverage)>()
-  while walk.next(bounds => region.coverage(bounds)) is some(item) { found.push(item) }
-  expect found == expected
+  expect collect(pyramid.walk(), bounds => region.coverage(bounds)) == expected
 }

@@ -3,7 +3,7 @@ import quadkey { Bounds, Coverage, Pyramid, Tile, max_zoom }
 import sim
 import system { FakeDisk }
 import tasks
-import ./helpers { Pick, key_of }
+import ./helpers { Pick, collect_keys, key_of }
 
 fn keys(tiles: [Tile]) -> List<Text> { tiles.map(tile => tile.quadkey()) }
 
@@ -109,13 +109,8 @@ test "a walk matches asking about each tile alone, from the start or after any t
     expected.retain(((key, _)) => key > saved.key())
   }
 
-  var walk = Pyramid { shallowest, deepest, root: Tile.from_quadkey(root.key()) }.walk(after)
-  var found = List<(Text, Coverage)>()
-  while walk.next(bounds => coverage_by_keys(region, key_of(bounds))) is some((tile, coverage)) {
-    found.push((tile.quadkey(), coverage))
-  }
-
-  expect found == expected
+  walk = Pyramid { shallowest, deepest, root: Tile.from_quadkey(root.key()) }.walk(after)
+  expect collect_keys(walk, bounds => coverage_by_keys(region, key_of(bounds))) == expected
 }
 
 port Outlines {
