@@ -177,7 +177,7 @@ The prover can't follow rounding through sinh and atan. So these suppose that ea
 ## What's only tested
 - That a tile's degrees are Web Mercator's. They're compared with the textbook formulas.
 - That `enclosing` leads from a tile's bounds back to that tile.
-- That your test is asked about no tile twice, unless it failed there. tests/asking.tests compares its questions with a plain recursion's, at any zoom.
+- That your test is asked about no tile twice, unless it failed there. tests/asking.tests and tests/going_on.tests compare its questions with a plain recursion's, at any zoom.
 - That going on takes no longer for the tiles that are done. tests/going_on.tests does it with all but two tiles of the world done.
 - That a test which edits what it captures, writes a file or changes a port doesn't compile. test/misuse.sh tries each.
 - That a region holds just the rings that you gave it, with their copies past ±180, and that its answers as a whole follow the three rules under [Regions](#regions). tests/model.tests compares them with a slow model in exact fractions, mostly on or within a float of a corner or a side.

@@ -1,7 +1,13 @@
 // Walks that go on after a saved tile.
 
+import io
 import quadkey { Bounds, Coverage, Pyramid, Region, Tile, max_zoom }
-import ./helpers { collect }
+import system { FakeDisk }
+import ./helpers { Pick, collect }
+import ./walk_models {
+  ConsistentJob, Digits, Job, Outlines, StoredAnswers, asked_by_tiles, outcome_of_walk,
+  read_coverage, stored_coverage,
+}
 
 // What's left after the tile with this key, as in "2 partial". A list has to have the same tiles.
 fn rest(pyramid: Pyramid, key: Str, test: readonly fn(Bounds) -> Coverage) -> List<Text> {
@@ -69,4 +75,58 @@ test "going on is immediate, even with all but two tiles of the world done" {
   expect rest(Pyramid { deepest: max_zoom }, "{threes}1", _ => coverage)
     == ["{threes}2 {coverage}", "{threes}3 {coverage}"]
   expect rest(Pyramid { deepest: max_zoom }, "{threes}3", _ => coverage).is_empty()
+}
+
+test "going on after any tile matches asking about each later tile alone" (
+  job: ConsistentJob,
+  saved: Digits,
+) {
+  later = job.by_asking_each().filter(((key, _)) => key > saved.key())
+  expect job.by_walking(after: Tile.from_quadkey(saved.key())) == later
+}
+
+test "going on lists the rest, and only asks again on the way down to the saved tile" (
+  job: Job,
+  below: Digits,
+  elsewhere: Pick,
+) {
+  inside = job.key_below(below)
+  above = job.root.tile().quadkey().first_bytes(elsewhere.zoom)
+  saved = each(inside.first_bytes(max_zoom), above, elsewhere.tile().quadkey()[..])
+  var expected = job.by_recursion()
+  expected.listed.retain(((key, _)) => key > saved)
+  expected.asked.retain(key => key > saved or saved.starts_with(key))
+
+  after = Tile.from_quadkey(saved)
+  expect outcome_of_walk(job.pyramid(), job.answers(), after) == expected
+  expect asked_by_tiles(job.pyramid(), job.answers(), after) == expected.asked
+}
+
+test "however often a job stops, its parts are one unbroken walk" (job: Job, part_sizes: List<u8>) {
+  with Outlines = StoredAnswers { answers: job.answers() } {
+    var saved: Tile? = none, done = List<(Text, Coverage)>()
+    for size in part_sizes {
+      var walk = job.pyramid().walk(after: saved)
+      for _ in 0..size {
+        (tile, coverage) = walk.next(stored_coverage) else break
+        done.push((tile.quadkey(), coverage))
+        saved = tile
+      }
+    }
+
+    last_part = outcome_of_walk(job.pyramid(), job.answers(), saved).listed
+    expect done + last_part == job.by_recursion().listed
+  }
+}
+
+test "a test that fails on the way down to the saved tile loses and repeats nothing"
+    with Fs = FakeDisk.new() {
+  var walk = Pyramid { deepest: 2 }.walk(after: Tile.from_quadkey("32"))
+  for (key, answer) in [("", "partial"), ("3", "full")] {
+    expect walk.next(read_coverage) fails io.Error { reason: :missing, .. }
+    Fs.files["tile{key}"] = copy answer.bytes
+  }
+
+  expect walk.next(read_coverage) == (Tile.from_quadkey("33"), :full)
+  expect walk.next(read_coverage) is none
 }

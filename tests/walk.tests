@@ -1,17 +1,12 @@
 import io
-import quadkey { Bounds, Coverage, Pyramid, Tile, max_zoom }
+import quadkey { Pyramid, Tile, max_zoom }
 import sim
 import system { FakeDisk }
 import tasks
-import ./helpers { Pick, collect_keys, key_of }
+import ./helpers { Pick, key_of }
+import ./walk_models { ConsistentJob, coverage_by_keys, read_coverage }
 
 fn keys(tiles: [Tile]) -> List<Text> { tiles.map(tile => tile.quadkey()) }
-
-// A region that's made of whole tiles, which are named by their quadkeys.
-fn coverage_by_keys(region: [Text], key: Str) -> Coverage {
-  if region.any(part => key.starts_with(part)) { return :full }
-  if region.any(part => part.starts_with(key)) { :partial } else { :empty }
-}
 
 test "tiles are listed in quadkey order, with each parent before its children" {
   tiles = Pyramid { deepest: 3 }.tiles(bounds => coverage_by_keys(["30", "031"], key_of(bounds)))
@@ -78,57 +73,8 @@ test "a box that's one tile gives that tile's ancestors and children, and no nei
   expect pyramid.tiles(bounds => tile.bounds().coverage(bounds)) == expected
 }
 
-type ShallowZoom = Int where 0 <= it <= 4
-data ShallowPick { zoom: ShallowZoom, digits: u8 }
-
-fn ShallowPick.key(self) -> Text { u64(@digits).to_radix(4, 4).last_bytes(@zoom) }
-
-test "a walk matches asking about each tile alone, from the start or after any tile" (
-  parts: List<ShallowPick>,
-  root: ShallowPick,
-  zooms: (ShallowZoom, ShallowZoom),
-  saved: ShallowPick,
-) {
-  region = parts.map(part => part.key())
-  shallowest = min(zooms.0, zooms.1)
-  deepest = max(zooms.0, zooms.1)
-  var expected = List<(Text, Coverage)>()
-  for zoom in shallowest..=deepest {
-    for digits in 0..1 << (2 * zoom) {
-      key = ShallowPick { zoom, digits: u8(digits) }.key()
-      coverage = coverage_by_keys(region, key)
-      if key.starts_with(root.key()) and coverage != :empty { expected.push((key, coverage)) }
-    }
-  }
-
-  expected.sort_by(((key, _)) => key[..])
-
-  var after: Tile? = none
-  if each(false, true) {
-    after = Tile.from_quadkey(saved.key())
-    expected.retain(((key, _)) => key > saved.key())
-  }
-
-  walk = Pyramid { shallowest, deepest, root: Tile.from_quadkey(root.key()) }.walk(after)
-  expect collect_keys(walk, bounds => coverage_by_keys(region, key_of(bounds))) == expected
-}
-
-port Outlines {
-  coverage(key: Str) readonly -> Coverage
-}
-
-type StoredOutlines { region: List<Text> }
-
-StoredOutlines is Outlines {
-  fn coverage(self, key: Str) -> Coverage { coverage_by_keys(@region, key) }
-}
-
-test "the test is asked once about the root and each partial tile's children, and no more"
-    with Outlines = StoredOutlines { region: ["1", "32"] } {
-  tiles = Pyramid { shallowest: 6, deepest: 6 }.tiles(bounds => Outlines.coverage(key_of(bounds)))
-  expect tiles.size == 1024 + 256
-  expect Outlines.coverage.calls.map(call => call.args.key)
-    == ["", "0", "1", "2", "3", "30", "31", "32", "33"]
+test "a walk matches asking about each tile alone" (job: ConsistentJob) {
+  expect job.by_walking() == job.by_asking_each()
 }
 
 test "if the test contradicts itself, its answer for the ancestor stands" {
@@ -139,10 +85,6 @@ test "if the test contradicts itself, its answer for the ancestor stands" {
   })
 
   expect keys(tiles) == ["", "0", "00", "01", "02", "03"]
-}
-
-fn read_coverage(bounds: Bounds) -> Coverage {
-  Coverage.from_name(io.read_text("tile{key_of(bounds)}")) else panic("the file names no coverage")
 }
 
 test "a test may read files, and a walk goes on from where one failed" with Fs = FakeDisk.new() {
@@ -158,17 +100,5 @@ test "a test may read files, and a walk goes on from where one failed" with Fs =
   Fs.files["tile1"] = copy "partial".bytes
   expect walk.next(read_coverage) == (Tile(1, 1, 0), :partial)
   expect walk.next(read_coverage) == (Tile(1, 0, 1), :full)
-  expect walk.next(read_coverage) is none
-}
-
-test "a test that fails on the way down to the saved tile loses and repeats nothing"
-    with Fs = FakeDisk.new() {
-  var walk = Pyramid { deepest: 2 }.walk(after: Tile.from_quadkey("32"))
-  for (key, answer) in [("", "partial"), ("3", "full")] {
-    expect walk.next(read_coverage) fails io.Error { reason: :missing, .. }
-    Fs.files["tile{key}"] = copy answer.bytes
-  }
-
-  expect walk.next(read_coverage) == (Tile.from_quadkey("33"), :full)
   expect walk.next(read_coverage) is none
 }
