@@ -18,6 +18,10 @@ part src/interleave
 part src/keys
 part src/bounds
 part src/locate
+part src/coverage
+part src/paths
+part src/cursor
+part src/walk_terms
 part src/walk
 part src/exact
 part src/edge

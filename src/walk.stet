@@ -2,9 +2,6 @@
 
 part of quadkey
 
-// How much of a tile is in the caller's region. A tile that's partial or full is accepted.
-pub type Coverage = empty | partial | full
-
 // The tiles that a walk chooses from: those in `root` whose zooms are from `shallowest` to
 // `deepest`, including both.
 pub data Pyramid { deepest: Zoom, shallowest: Zoom = 0, root: Tile = Tile.world() }
@@ -84,17 +81,6 @@ pub type Walk {
   // The tile that the walk goes on after, until the cursor has passed it.
   saved: Tile?,
 }
-
-// Where a walk is. Its claim holds whatever the test does, so long as none of its methods is given
-// the test or has a `proved require` for a walk to meet.
-type Cursor {
-  pyramid: Pyramid,
-  // The next tile to look at, or none at the end.
-  position: Tile?,
-}
-  claim if @position is some(tile) {
-    @pyramid.root.contains(tile) and tile.zoom <= @pyramid.deepest
-  }
 
 // With `after`, the walk gives just the tiles that come after that one in quadkey order. It may be
 // any tile, whether or not the walk would give it.
@@ -294,213 +280,4 @@ fn Walk.coverage_of<E>(
 // `tiles` and `next` claim that nothing else in them works out a tile's bounds.
 fn ask<E>(tile: Tile, test: readonly fn(Bounds) -> Coverage fails E) -> Coverage fails E {
   test(tile.bounds())
-}
-
-// Passes the tile that the walk is at. If that isn't accepted, it passes all that's below it too.
-fn Cursor.move_on(edit self, is_accepted: Bool) {
-  claim @pyramid == old @pyramid
-  claim every other: Tile {
-    if (old self).has_passed(other) { @has_passed(other) }
-  }
-
-  claim if old @position is some(tile) {
-    @has_passed(tile) and @distance_left() < (old self).distance_left()
-  }
-
-  claim if old @position is some(tile) {
-    every other: Tile {
-      if @pyramid.has(other) and @has_passed(other) and not (old self).has_passed(other) {
-        other == tile or (not is_accepted and tile.contains(other))
-      }
-    }
-  }
-
-  claim if old @position is some(tile) and @position is some(next) {
-    every above: Tile {
-      if above.is_above(next) { above.is_above(tile) or (is_accepted and above == tile) }
-    }
-  }
-
-  tile = @position else return
-  if is_accepted and tile.zoom < @pyramid.deepest {
-    // The first child comes straight after the tile, which is its one new ancestor.
-    proof first_child_is_next(tile, @pyramid.root)
-    proof what_is_above_a_child(tile)
-    @position = tile.child(0)
-  } else {
-    @position = tile.after_subtree(@pyramid.root)
-  }
-}
-
-// Returns the first tile in `root` that comes after this one and all that's below it. The addition
-// carries past any 3s at the end of the quadkey, and the zeros that they leave are dropped.
-//
-// With a `proved require` here, an importer's `must terminate` couldn't show that a walk ends.
-fn Tile.after_subtree(self, root: Tile) -> Tile? {
-  claim if root.contains(self) and result is some(next) {
-    root.contains(next) and next.zoom <= @zoom and next.path > @path
-  }
-
-  claim every other: Tile {
-    if root.contains(other) and self < other and not @contains(other) {
-      result is some(next) and next <= other
-    }
-  }
-
-  claim if result is some(next) {
-    every above: Tile {
-      if above.is_above(next) { above.is_above(self) }
-    }
-  }
-
-  proof contains_by_paths(self)
-  proof contains_by_paths(root)
-  if @end() >= root.end() { return none }
-  proof what_is_above_the_next(self)
-  largest_tile_at(@end())
-}
-
-// The path that comes just after the last one in this tile. That's `path + span(zoom)`, written so
-// that its limit follows from Tile's `where` alone, which an importer's `must not panic` can see.
-fn Tile.end(self) -> u64 {
-  claim @path < result <= span(0) by bits
-  claim result & (span(@zoom) - 1) == 0 by bits
-
-  (@path | (span(@zoom) - 1)) + 1
-}
-
-// Of the tiles that start at this path, the one with the shortest quadkey.
-fn largest_tile_at(path: u64) -> Tile {
-  require 0 < path < span(0)
-  claim result.path == path
-  claim every zoom in 0..=max_zoom {
-    if path & (span(zoom) - 1) == 0 { result.zoom <= zoom }
-  } by bits
-
-  Tile { path, zoom: max_zoom - path.trailing_zeros() / 2 }
-}
-
-// The coverage test for a region that's a box, as in `pyramid.tiles(tile => box.coverage(tile))`.
-pub fn Bounds.coverage(self, tile: Bounds) -> Coverage {
-  claim if tile.has_area() {
-    (result == :full) == every point: (F64, F64) {
-      if tile.has_point(point) { @has_point(point) }
-    }
-  }
-
-  claim if @has_area() and tile.has_area() {
-    (result == :empty) == not @intersection(tile).has_area()
-  }
-
-  if @contains(tile) { :full } else if @overlaps(tile) { :partial } else { :empty }
-}
-
-// The claims above are written in these words.
-
-// What the test says about a tile when it's asked about that tile alone, or none if it fails.
-pub spec fn answer<E>(test: readonly fn(Bounds) -> Coverage fails E, tile: Tile) -> Coverage? {
-  some(test(tile.bounds())) catch _ { none }
-}
-
-pub spec fn accepts<E>(test: readonly fn(Bounds) -> Coverage fails E, tile: Tile) -> Bool {
-  answer(test, tile) == :partial or answer(test, tile) == :full
-}
-
-// What a walk from the root takes a tile to be. That's the test's answer, unless it calls a tile on
-// the way down empty or full, and then the first such answer stands.
-pub spec fn verdict<E>(
-  test: readonly fn(Bounds) -> Coverage fails E,
-  root: Tile,
-  tile: Tile,
-) -> Coverage? {
-  decreases tile.zoom
-
-  if tile.zoom <= root.zoom { return answer(test, tile) }
-  above = verdict(test, root, tile.ancestor(tile.zoom - 1))
-  if above is some(:empty | :full) { above } else { answer(test, tile) }
-}
-
-// The tile is one of an unbroken walk's, whether or not the test contradicts itself.
-pub spec fn Pyramid.gives<E>(
-  self,
-  test: readonly fn(Bounds) -> Coverage fails E,
-  tile: Tile,
-) -> Bool {
-  @has(tile) and verdict(test, @root, tile) is some(:partial | :full)
-}
-
-// The test never contradicts itself: an empty tile's children are empty, and a full tile's are
-// full.
-pub spec fn is_consistent<E>(test: readonly fn(Bounds) -> Coverage fails E) -> Bool {
-  every tile: Tile {
-    if tile.parent() is some(parent) and answer(test, parent) is some(:empty | :full) {
-      answer(test, tile) == answer(test, parent)
-    }
-  }
-}
-
-// The tile is in the root, and the test calls each tile partial on the way down to it.
-pub spec fn needs_asking<E>(
-  test: readonly fn(Bounds) -> Coverage fails E,
-  root: Tile,
-  tile: Tile,
-) -> Bool {
-  root.contains(tile) and every above: Tile {
-    if root.contains(above) and above.is_above(tile) { answer(test, above) == :partial }
-  }
-}
-
-// Whether this tile comes after the saved one. Every tile does if none was saved.
-pub spec fn Tile.is_after(self, saved: Tile?) -> Bool {
-  if saved is some(tile) { tile < self } else { true }
-}
-
-spec fn Tile.is_above(self, other: Tile) -> Bool { @contains(other) and @zoom < other.zoom }
-
-// The test let the walk come down to where it is. That's so if it has had no other test.
-pub spec fn Walk.came_down_by<E>(self, test: readonly fn(Bounds) -> Coverage fails E) -> Bool {
-  every above: Tile {
-    if @cursor.position is some(tile)
-        and @cursor.pyramid.root.contains(above)
-        and above.is_above(tile) {
-      @goes_below(test, above)
-    }
-  }
-}
-
-spec fn Walk.goes_below<E>(
-  self,
-  test: readonly fn(Bounds) -> Coverage fails E,
-  tile: Tile,
-) -> Bool {
-  answer(test, tile) == :partial or (@last_full is some(full) and full.contains(tile))
-}
-
-pub spec fn Walk.has_passed(self, tile: Tile) -> Bool {
-  @cursor.has_passed(tile) or not tile.is_after(@saved)
-}
-
-spec fn Cursor.has_passed(self, tile: Tile) -> Bool {
-  if @position is some(position) { tile < position } else { true }
-}
-
-// What the walk remembers is what this test says. That's so if it has had no other test.
-pub spec fn Walk.agrees_with<E>(self, test: readonly fn(Bounds) -> Coverage fails E) -> Bool {
-  full = @last_full else return true
-  @cursor.pyramid.root.contains(full) and answer(test, full) == :full
-}
-
-// The walk can go on with this test. That's always so if it has had no other.
-pub spec fn Walk.is_sound_for<E>(self, test: readonly fn(Bounds) -> Coverage fails E) -> Bool {
-  @agrees_with(test) and (@came_down_by(test) or is_consistent(test))
-}
-
-// A number that each move makes smaller, which shows that a walk ends.
-pub spec fn Walk.distance_left(self) -> Int { @cursor.distance_left() }
-
-spec fn Cursor.distance_left(self) -> Int {
-  claim result >= 0
-
-  tile = @position else return 0
-  (Int(span(0)) - Int(tile.path)) * (max_zoom + 1) - tile.zoom
 }
