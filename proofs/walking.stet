@@ -39,35 +39,12 @@ proof fn verdict_holds_at<E>(
     prove tile == top by bits
   } else {
     parent = tile.ancestor(tile.zoom - 1)
+    prove top.contains(parent) by bits
     verdict_holds_at(test, root, top, parent)
   }
 }
 
-// If the test never contradicts itself, each verdict is just its answer.
-proof fn consistent_answers_stand<E>(test: readonly fn(Bounds) -> Coverage fails E, root: Tile) {
-  claim every tile: Tile {
-    if is_consistent(test) { verdict(test, root, tile) == answer(test, tile) }
-  } by {
-    consistent_answer_stands(test, root, tile)
-  }
-}
-
-proof fn consistent_answer_stands<E>(
-  test: readonly fn(Bounds) -> Coverage fails E,
-  root: Tile,
-  tile: Tile,
-) {
-  require is_consistent(test)
-  decreases tile.zoom
-  claim verdict(test, root, tile) == answer(test, tile)
-
-  if tile.zoom > root.zoom {
-    parent = tile.ancestor(tile.zoom - 1)
-    consistent_answer_stands(test, root, parent)
-  }
-}
-
-// With any test, that's so for a tile that it reaches by answering partial all the way down.
+// A tile that the test reaches by answering partial all the way down has its answer as its verdict.
 proof fn asked_answer_stands<E>(
   test: readonly fn(Bounds) -> Coverage fails E,
   root: Tile,

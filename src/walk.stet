@@ -69,7 +69,6 @@ pub fn Pyramid.tiles<E>(
     tiles.push(tile)
   }
 
-  proof consistent_answers_stand(test, @root)
   tiles
 }
 
@@ -100,83 +99,47 @@ pub fn Pyramid.walk(self, after: Tile? = none) -> Walk {
 pub fn Walk.next<E>(edit self, test: readonly fn(Bounds) -> Coverage fails E) -> (Tile, Coverage)?
     fails E {
   spec before = old self
-  claim @cursor.pyramid == before.cursor.pyramid
-  claim @saved is none or @saved == before.saved
-  claim if before.agrees_with(test) { @agrees_with(test) }
-
-  // It only moves forward, and the tile that it returns is one that this call passed.
-  claim every tile: Tile {
-    if before.has_passed(tile) { @has_passed(tile) }
-  }
+  spec pyramid = before.cursor.pyramid
+  claim @has_moved_on_from(before) and @stays_true_to(test, before)
 
   // It only gives no tile at the end, or at a tile where the test fails.
   claim if fails or result is none {
     if @cursor.position is some(tile) { fails and answer(test, tile) is none } else { succeeds }
   }
 
+  // The tile that it gives is one that this call passed, and comes with its verdict.
   claim if succeeds and result is some((tile, _)) {
-    @cursor.pyramid.has(tile)
-      and not before.has_passed(tile)
-      and @has_passed(tile)
+    pyramid.has(tile)
+      and @has_passed_since(before, tile)
       and @distance_left() < before.distance_left()
   }
 
-  // That tile is accepted, and no other that it passed is, even if it then failed.
-  spec root = before.cursor.pyramid.root
-  spec is_sound = before.is_sound_for(test)
-  claim if succeeds and is_sound and result is some((tile, coverage)) {
-    coverage != :empty and verdict(test, root, tile) == coverage
+  claim if succeeds and before.is_sound_for(test) and result is some((tile, coverage)) {
+    coverage != :empty and verdict(test, pyramid.root, tile) == coverage
   }
 
-  claim if is_sound {
-    every tile: Tile {
-      if @cursor.pyramid.gives(test, tile) and @has_passed(tile) and not before.has_passed(tile) {
-        succeeds and result is some((found, _)) and found == tile
-      }
+  // It passes no other tile that it should give, even if it then fails.
+  claim every tile: Tile {
+    if before.is_sound_for(test) and pyramid.gives(test, tile) and @has_passed_since(before, tile) {
+      succeeds and result is some((found, _)) and found == tile
     }
   }
 
-  // If the test never contradicts itself, the same goes for its own answers.
-  spec answers_stand = is_consistent(test) and before.agrees_with(test)
-  claim if succeeds and answers_stand and result is some((tile, coverage)) {
-    answer(test, tile) == coverage
-  } by {
-    consistent_answers_stand(test, root)
-  }
-
-  claim if answers_stand {
-    every tile: Tile {
-      if @cursor.pyramid.has(tile)
-          and accepts(test, tile)
-          and @has_passed(tile)
-          and not before.has_passed(tile) {
-        succeeds and result is some((found, _)) and found == tile
-      }
-    }
-  } by {
-    consistent_answers_stand(test, root)
-  }
-
-  // The test isn't asked about anything below a tile that it calls empty or full.
-  claim if before.came_down_by(test) { @came_down_by(test) }
+  // What it asks the test is limited as in `tiles`.
   claim before ask(tile, _) {
     if (old self).came_down_by(test) { needs_asking(test, (old self).cursor.pyramid.root, tile) }
   } except [test]
 
   claim before ask(tile, _) { tile.zoom <= (old self).cursor.pyramid.deepest } except [test]
   claim never uses Tile.bounds except [ask, test]
-
-  // Of the tiles that are done, it's only asked about the saved one and those above it.
   claim before ask(tile, _) {
     if (old self).has_passed(tile) { (old @saved) is some(saved) and tile.contains(saved) }
   } except [test]
 
   if @saved is some(saved) { @catch_up(saved, test) }
   while @cursor.position is some(tile) {
-    invariant if before.came_down_by(test) { @came_down_by(test) }
-    invariant if before.agrees_with(test) { @agrees_with(test) }
-
-    invariant if is_sound {
+    invariant @stays_true_to(test, before)
+    invariant if before.is_sound_for(test) {
       every other: Tile {
         if @cursor.pyramid.gives(test, other) and @has_passed(other) { before.has_passed(other) }
       }
@@ -185,7 +148,7 @@ pub fn Walk.next<E>(edit self, test: readonly fn(Bounds) -> Coverage fails E) ->
     decreases @distance_left()
 
     coverage = @coverage_of(tile, test)
-    proof verdict_holds_below(test, root, tile)
+    proof verdict_holds_below(test, pyramid.root, tile)
     @cursor.move_on(coverage != :empty)
     if coverage != :empty and tile.zoom >= @cursor.pyramid.shallowest { return (tile, coverage) }
   }
@@ -198,8 +161,7 @@ pub fn Walk.next<E>(edit self, test: readonly fn(Bounds) -> Coverage fails E) ->
 fn Walk.catch_up<E>(edit self, saved: Tile, test: readonly fn(Bounds) -> Coverage fails E) fails E {
   spec before = old self
   claim @cursor.pyramid == before.cursor.pyramid and @distance_left() <= before.distance_left()
-  claim if before.agrees_with(test) { @agrees_with(test) }
-  claim if before.came_down_by(test) { @came_down_by(test) }
+  claim @stays_true_to(test, before)
   claim every tile: Tile {
     if before.cursor.has_passed(tile) { @cursor.has_passed(tile) }
   }
@@ -219,8 +181,7 @@ fn Walk.catch_up<E>(edit self, saved: Tile, test: readonly fn(Bounds) -> Coverag
   }
 
   while @cursor.position is some(tile) and tile <= saved {
-    invariant if before.came_down_by(test) { @came_down_by(test) }
-    invariant if before.agrees_with(test) { @agrees_with(test) }
+    invariant @stays_true_to(test, before)
 
     // Nothing that the walk still has to give is skipped.
     invariant if before.is_sound_for(test) {
@@ -249,20 +210,21 @@ fn Walk.coverage_of<E>(
 ) -> Coverage fails E {
   claim @cursor == old @cursor and @saved == old @saved
   spec root = (old @cursor).pyramid.root
-  claim if (old self).agrees_with(test) and @cursor.position == tile { @agrees_with(test) }
+  claim if @cursor.position == tile { @stays_true_to(test, old self) }
   claim if fails {
     answer(test, tile) is none
   } else if (old self).is_sound_for(test) and @cursor.position == tile {
     verdict(test, root, tile) == result
   }
 
-  claim if (old self).came_down_by(test) and @cursor.position == tile {
-    @came_down_by(test)
-      and if succeeds and result != :empty { @goes_below(test, tile) } else { true }
+  claim if succeeds
+      and result != :empty
+      and (old self).came_down_by(test)
+      and @cursor.position == tile {
+    @goes_below(test, tile)
   }
 
   proof what_is_above_contains(tile)
-  proof consistent_answers_stand(test, root)
   if @last_full is some(full) and full.contains(tile) {
     proof asked_answer_stands(test, root, full)
     proof verdict_holds_below(test, root, full)

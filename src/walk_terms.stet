@@ -20,6 +20,9 @@ pub spec fn verdict<E>(
 ) -> Coverage? {
   decreases tile.zoom
 
+  // So what's claimed of verdicts holds for the answers of a test that never contradicts itself.
+  claim if is_consistent(test) { result == answer(test, tile) }
+
   if tile.zoom <= root.zoom { return answer(test, tile) }
   above = verdict(test, root, tile.ancestor(tile.zoom - 1))
   if above is some(:empty | :full) { above } else { answer(test, tile) }
@@ -62,7 +65,45 @@ pub spec fn Tile.is_after(self, saved: Tile?) -> Bool {
 
 spec fn Tile.is_above(self, other: Tile) -> Bool { @contains(other) and @zoom < other.zoom }
 
-// The test let the walk come down to where it is. That's so if it has had no other test.
+// The walk won't give this tile from now on.
+pub spec fn Walk.has_passed(self, tile: Tile) -> Bool {
+  @cursor.has_passed(tile) or not tile.is_after(@saved)
+}
+
+spec fn Walk.has_passed_since(self, before: Walk, tile: Tile) -> Bool {
+  @has_passed(tile) and not before.has_passed(tile)
+}
+
+// It's the same walk, and has only moved forward.
+spec fn Walk.has_moved_on_from(self, before: Walk) -> Bool {
+  @cursor.pyramid == before.cursor.pyramid
+    and (@saved is none or @saved == before.saved)
+    and every tile: Tile {
+      if before.has_passed(tile) { @has_passed(tile) }
+    }
+}
+
+// A number that each move makes smaller, which shows that a walk ends.
+pub spec fn Walk.distance_left(self) -> Int { @cursor.distance_left() }
+
+// A walk doesn't hold its test, so a caller could change tests halfway. This is what a claim about
+// the tiles that it gives has to suppose, and it's the invariant to write in a loop over `next`. A
+// new walk is sound for every test, and `next` keeps it sound for the one that it's given.
+//
+// It has two halves, which are about the walk's memory and its place. A test that never contradicts
+// itself needs only the first, since its answer for a tile doesn't depend on the way there.
+pub spec fn Walk.is_sound_for<E>(self, test: readonly fn(Bounds) -> Coverage fails E) -> Bool {
+  @agrees_with(test) and (@came_down_by(test) or is_consistent(test))
+}
+
+// The half about its memory: if the walk remembers a full tile, this test calls that tile full.
+pub spec fn Walk.agrees_with<E>(self, test: readonly fn(Bounds) -> Coverage fails E) -> Bool {
+  full = @last_full else return true
+  @cursor.pyramid.root.contains(full) and answer(test, full) == :full
+}
+
+// The half about its place: this test lets the walk go below each tile that's above it. Only a
+// claim about what the walk asks needs this by itself.
 pub spec fn Walk.came_down_by<E>(self, test: readonly fn(Bounds) -> Coverage fails E) -> Bool {
   every above: Tile {
     if @cursor.position is some(tile)
@@ -81,20 +122,12 @@ spec fn Walk.goes_below<E>(
   answer(test, tile) == :partial or (@last_full is some(full) and full.contains(tile))
 }
 
-pub spec fn Walk.has_passed(self, tile: Tile) -> Bool {
-  @cursor.has_passed(tile) or not tile.is_after(@saved)
+// Each half that held before still does, so a walk that was sound still is.
+spec fn Walk.stays_true_to<E>(
+  self,
+  test: readonly fn(Bounds) -> Coverage fails E,
+  before: Walk,
+) -> Bool {
+  (not before.agrees_with(test) or @agrees_with(test))
+    and (not before.came_down_by(test) or @came_down_by(test))
 }
-
-// What the walk remembers is what this test says. That's so if it has had no other test.
-pub spec fn Walk.agrees_with<E>(self, test: readonly fn(Bounds) -> Coverage fails E) -> Bool {
-  full = @last_full else return true
-  @cursor.pyramid.root.contains(full) and answer(test, full) == :full
-}
-
-// The walk can go on with this test. That's always so if it has had no other.
-pub spec fn Walk.is_sound_for<E>(self, test: readonly fn(Bounds) -> Coverage fails E) -> Bool {
-  @agrees_with(test) and (@came_down_by(test) or is_consistent(test))
-}
-
-// A number that each move makes smaller, which shows that a walk ends.
-pub spec fn Walk.distance_left(self) -> Int { @cursor.distance_left() }
