@@ -4,7 +4,7 @@
 must be proved
 
 import ./quadkey {
-  Bounds, Coverage, Pyramid, Region, Tile, accepts, answer, is_consistent, max_zoom, verdict,
+  Bounds, Coverage, Point, Pyramid, Region, Tile, accepts, answer, is_consistent, max_zoom, verdict,
 }
 
 // A tile's coordinates name it, and no other.
@@ -82,7 +82,7 @@ pub proof fn tiles_sort_as_their_quadkeys(a: Tile, b: Tile) {
 }
 
 // No hole is left in a region: a tile that has a point from inside a box is never called empty.
-pub proof fn box_loses_no_point(box: Bounds, tile: Bounds, point: (F64, F64)) {
+pub proof fn box_loses_no_point(box: Bounds, tile: Bounds, point: Point) {
   require tile.has_area(), tile.has_point(point)
   require box.west < point.0 < box.east, box.south < point.1 < box.north
 

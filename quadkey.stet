@@ -29,6 +29,7 @@ part src/index
 part src/region
 part src/clip
 part src/cells
+part src/region_input
 part src/geojson
 part proofs/order
 part proofs/walking

@@ -2,6 +2,9 @@
 
 part of quadkey
 
+// A longitude and a latitude.
+pub type Point = (F64, F64)
+
 // A box whose sides follow meridians and parallels, in degrees.
 pub type Bounds {
   pub readonly west: F64,
@@ -44,7 +47,7 @@ pub fn Bounds.new(west: F64, south: F64, east: F64, north: F64) -> Bounds fails 
 // Whether every point of the other box is in this one. They may share a side.
 pub fn Bounds.contains(self, other: Bounds) -> Bool {
   claim if other.has_area() {
-    result == every point: (F64, F64) {
+    result == every point: Point {
       if other.has_point(point) { @has_point(point) }
     }
   }
@@ -67,15 +70,15 @@ pub fn Bounds.overlaps(self, other: Bounds) -> Bool {
 // only checked, by checks/every_row.stet.
 pub spec fn Bounds.has_area(self) -> Bool { @west < @east and @south < @north }
 
-// A point is a longitude and a latitude. One that's on a side counts.
-pub spec fn Bounds.has_point(self, point: (F64, F64)) -> Bool {
+// A point that's on a side counts.
+pub spec fn Bounds.has_point(self, point: Point) -> Bool {
   @west <= point.0 <= @east and @south <= point.1 <= @north
 }
 
 // The points that are in both boxes.
 pub spec fn Bounds.intersection(self, other: Bounds) -> Bounds {
   claim if @has_area() and other.has_area() {
-    every point: (F64, F64) {
+    every point: Point {
       result.has_point(point) == (@has_point(point) and other.has_point(point))
     }
   }

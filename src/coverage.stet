@@ -8,7 +8,7 @@ pub type Coverage = empty | partial | full
 // The coverage test for a region that's a box, as in `pyramid.tiles(tile => box.coverage(tile))`.
 pub fn Bounds.coverage(self, tile: Bounds) -> Coverage {
   claim if tile.has_area() {
-    (result == :full) == every point: (F64, F64) {
+    (result == :full) == every point: Point {
       if tile.has_point(point) { @has_point(point) }
     }
   }

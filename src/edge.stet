@@ -2,9 +2,6 @@
 
 part of quadkey
 
-// A longitude and a latitude.
-pub type Point = (F64, F64)
-
 // An edge runs from its southern end to its northern one, whichever way its ring goes. It lies
 // `shift` degrees east of those points, which is 360 or -360 if it has come round the world. Adding
 // that to them could round, and so tilt the edge.
