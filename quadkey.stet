@@ -23,6 +23,8 @@ part src/paths
 part src/cursor
 part src/walk_terms
 part src/walk
+part src/floats
+part src/shift
 part src/exact
 part src/edge
 part src/index
@@ -33,6 +35,7 @@ part src/region_input
 part src/geojson
 part proofs/order
 part proofs/walking
+part proofs/floats
 part proofs/skipping
 part proofs/nesting
 part proofs/slivers

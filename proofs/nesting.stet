@@ -3,81 +3,6 @@
 
 part of quadkey
 
-// A longitude that comes round the world compares with any other as if it weren't rounded. An
-// importer's claim may suppose this, though `shift_keeps_order` proves it.
-pub spec fn coming_round_is_exact() -> Bool {
-  every case: (F64, F64, F64) {
-    (longitude, shift, side) = case
-    if -360.0 <= longitude <= 360.0
-        and (shift == 360.0 or shift == -360.0)
-        and -180.0 <= side <= 180.0 {
-      compare_alike(shifted(longitude, shift), side, whole(longitude) + whole(shift), whole(side))
-    } else {
-      true
-    }
-  }
-}
-
-spec fn compare_alike(a: F64, b: F64, whole_a: Int, whole_b: Int) -> Bool {
-  (a < b) == (whole_a < whole_b) and (a > b) == (whole_a > whole_b)
-}
-
-proof fn larger_float_is_larger(a: F64, b: F64) {
-  require a < b
-  claim whole(a) < whole(b)
-
-  spec (low, high) = (exponent_of(a), exponent_of(b))
-
-  // Digits only start with a 0 at the lowest exponent, so a higher one settles it.
-  prove (low == high and digits_of(a) < digits_of(b))
-    or (low < high and digits_of(b) >= 1 << 52)
-    or (low > high and digits_of(a) <= -(1 << 52)) by bits
-}
-
-proof fn order_is_kept(a: F64, b: F64) {
-  require not a.is_nan(), not b.is_nan()
-  claim compare_alike(a, b, whole(a), whole(b))
-
-  if a < b { larger_float_is_larger(a, b) } else if b < a { larger_float_is_larger(b, a) }
-}
-
-proof fn shift_keeps_order(longitude: F64, shift: F64, side: F64) {
-  require -360.0 <= longitude <= 360.0, is_shift(shift), -180.0 <= side <= 180.0
-  claim compare_alike(shifted(longitude, shift), side, whole(longitude) + whole(shift), whole(side))
-
-  if shift == 0.0 {
-    order_is_kept(longitude, side)
-  } else if comes_round(longitude, shift) {
-    order_is_kept(exact_sum(longitude, shift), side)
-  } else {
-    stays_beyond(longitude, shift, side)
-  }
-}
-
-// A longitude that doesn't come round is moved beyond every side, whether or not it's rounded.
-proof fn stays_beyond(longitude: F64, shift: F64, side: F64) {
-  require (shift == 360.0 and -180.0 < longitude <= 360.0)
-    or (shift == -360.0 and -360.0 <= longitude < 180.0)
-  require -180.0 <= side <= 180.0
-  claim if shift > 0.0 { longitude + shift > side } else { longitude + shift < side }
-  claim if shift > 0.0 {
-    whole(longitude) + whole(shift) > whole(side)
-  } else {
-    whole(longitude) + whole(shift) < whole(side)
-  }
-
-  prove whole(-180.0) == -whole(180.0) and whole(-360.0) == -whole(360.0)
-
-  // The longitude is past one limit, so a whole turn takes it past the other.
-  if shift > 0.0 {
-    order_is_kept(longitude, -180.0)
-    order_is_kept(side, 180.0)
-  } else {
-    order_is_kept(longitude, 180.0)
-    order_is_kept(side, -180.0)
-  }
-}
-
 spec data WholeEdge { low_x: Int, low_y: Int, high_x: Int, high_y: Int }
 spec data WholeBox { west: Int, south: Int, east: Int, north: Int }
 

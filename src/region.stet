@@ -24,8 +24,6 @@ type Ring { points: List<Point>, shift: F64, index: Index } where index.runs.siz
     every item in at..run.end { run.box.surrounds(@edge(item).box()) }
   }
 
-spec fn is_shift(degrees: F64) -> Bool { degrees == 0.0 or degrees == 360.0 or degrees == -360.0 }
-
 // A polygon that goes past ±180 has a whole copy on the other side of the world. Neither has to be
 // cut, since no bounds go that far.
 fn region_of(given: [List<List<Point>>]) -> Region {
