@@ -157,25 +157,6 @@ spec fn are_nested(outer: Bounds, inner: Bounds) -> Bool {
   outer.is_proper() and inner.has_area() and outer.surrounds(inner)
 }
 
-proof fn edges_between_rays(ring: Ring, outer: Bounds, inner: Bounds, count: Int) {
-  require are_nested(outer, inner), 0 <= count < ring.points.size
-  require every at in 0..count { ring.edge(at).meeting(outer) != :passes_through }
-  decreases count
-  claim every at in 0..count { ring.edge(at).meeting(inner) != :passes_through }
-  claim (ring.crosses_odd(outer, count) != ring.crosses_odd(inner, count))
-    == (ring.is_between_rays(0, outer, inner) != ring.is_between_rays(count, outer, inner))
-
-  if count > 0 {
-    edges_between_rays(ring, outer, inner, count - 1)
-    edge = ring.edge(count - 1)
-    edge_meets_alike(edge, outer)
-    edge_meets_alike(edge, inner)
-    order_is_kept(edge.low.1, edge.high.1)
-    boxes_nest(outer, inner)
-    edge_between_rays(edge.whole(), outer.whole(), inner.whole())
-  }
-}
-
 proof fn boxes_nest(outer: Bounds, inner: Bounds) {
   require inner.has_area(), outer.surrounds(inner)
   claim outer.whole().nests(inner.whole())
@@ -186,26 +167,15 @@ proof fn boxes_nest(outer: Bounds, inner: Bounds) {
   order_is_kept(inner.north, outer.north)
 }
 
-// A ring ends where it starts, so it crosses both rays an odd number of times, or neither.
-proof fn ring_is_settled(ring: Ring, outer: Bounds, inner: Bounds) {
-  require are_nested(outer, inner), ring.scanned(outer) != :partial
-  claim ring.scanned(inner) == ring.scanned(outer)
+// No edge passes through the outer bounds, and the outline crosses both rays alike.
+proof fn polygon_is_settled(polygon: Polygon, outer: Bounds, inner: Bounds) {
+  require are_nested(outer, inner), polygon.scanned(outer) != :partial
+  claim polygon.scanned(inner) == polygon.scanned(outer)
 
-  edges_between_rays(ring, outer, inner, ring.points.size - 1)
-}
-
-proof fn rings_are_settled(polygon: Polygon, outer: Bounds, inner: Bounds, count: Int) {
-  require are_nested(outer, inner),
-    polygon.scanned(outer) != :partial,
-    0 <= count <= polygon.rings.size
-  decreases count
-  claim every at in 0..count { polygon.rings[at].scanned(inner) != :partial }
-  claim polygon.is_in_odd(inner, count) == polygon.is_in_odd(outer, count)
-
-  if count > 0 {
-    rings_are_settled(polygon, outer, inner, count - 1)
-    ring_is_settled(polygon.rings[count - 1], outer, inner)
-  }
+  edges_outside_clip(polygon.outline(), outer, inner)
+  leads_pair_up(polygon, outer, inner, polygon.rings.size)
+  rings_by_edges(polygon, outer, polygon.rings.size)
+  rings_by_edges(polygon, inner, polygon.rings.size)
 }
 
 proof fn polygons_are_settled(polygons: [Polygon], outer: Bounds, inner: Bounds) {
@@ -213,7 +183,7 @@ proof fn polygons_are_settled(polygons: [Polygon], outer: Bounds, inner: Bounds)
   claim every polygon in polygons {
     if polygon.scanned(outer) != :partial { polygon.scanned(inner) == polygon.scanned(outer) }
   } by {
-    rings_are_settled(polygon, outer, inner, polygon.rings.size)
+    polygon_is_settled(polygon, outer, inner)
   }
 
   claim scan(polygons, outer) == :partial or scan(polygons, inner) == scan(polygons, outer)
