@@ -13,30 +13,39 @@ import json
 import math { pi }
 import scan
 
+// Tiles, and where they are.
 part src/tile
 part src/interleave
 part src/keys
 part src/bounds
 part src/locate
+part proofs/order
+
+// Walks.
 part src/coverage
 part src/paths
 part src/cursor
-part src/walk_terms
 part src/walk
+part src/walk_terms
+part proofs/walking
+
+// Exact geometry, from one number up to one edge.
 part src/floats
 part src/shift
 part src/exact
 part src/edge
-part src/index
-part src/region
-part src/clip
-part src/cells
+part proofs/floats
+part proofs/geometry
+
+// Regions.
 part src/region_input
 part src/geojson
-part proofs/order
-part proofs/walking
-part proofs/floats
+part src/region
+part src/index
+part src/clip
+part src/cells
 part proofs/skipping
+part proofs/outlines
 part proofs/nesting
-part proofs/slivers
 part proofs/clipping
+part proofs/slivers

@@ -1,104 +1,32 @@
-// Why a region that calls some bounds empty or full says the same of any bounds inside them. The
-// geometry is done in whole multiples of the smallest float, where nothing rounds.
+// How the answer for an outer box carries over to bounds inside it. Each has a ray, and an edge
+// that stays out of the box crosses just one of them if it leads in or out between them. A ring
+// leads in as often as out, so only the edges that pass through the box can make the two answers
+// differ. If there are none, the answer holds inside, and if there are some, they're all that a
+// clip needs.
 
 part of quadkey
 
-spec data WholeEdge { low_x: Int, low_y: Int, high_x: Int, high_y: Int }
-spec data WholeBox { west: Int, south: Int, east: Int, north: Int }
-
-spec fn Edge.whole(self) -> WholeEdge {
-  WholeEdge {
-    low_x: whole(@low.0) + whole(@shift),
-    low_y: whole(@low.1),
-    high_x: whole(@high.0) + whole(@shift),
-    high_y: whole(@high.1),
-  }
+spec fn are_nested(outer: Bounds, inner: Bounds) -> Bool {
+  outer.is_proper() and inner.has_area() and outer.surrounds(inner)
 }
 
-spec fn Bounds.whole(self) -> WholeBox {
-  WholeBox { west: whole(@west), south: whole(@south), east: whole(@east), north: whole(@north) }
+spec fn WholeBox.nests(self, inner: WholeBox) -> Bool {
+  @west <= inner.west < inner.east <= @east and @south <= inner.south < inner.north <= @north
 }
 
-// This is positive to the left of the edge's line, and negative to the right.
-spec fn WholeEdge.side(self, x: Int, y: Int) -> Int {
-  (@high_x - @low_x) * (y - @low_y) - (@high_y - @low_y) * (x - @low_x)
-}
+proof fn boxes_nest(outer: Bounds, inner: Bounds) {
+  require inner.has_area(), outer.surrounds(inner)
+  claim outer.whole().nests(inner.whole())
 
-spec fn WholeEdge.leftmost(self, box: WholeBox) -> Int {
-  @side(box.west, if @low_x < @high_x { box.north } else { box.south })
-}
-
-spec fn WholeEdge.rightmost(self, box: WholeBox) -> Int {
-  @side(box.east, if @low_x < @high_x { box.south } else { box.north })
-}
-
-spec fn WholeEdge.meeting(self, box: WholeBox) -> Meeting {
-  if box.north <= @low_y or @high_y <= box.south or max(@low_x, @high_x) <= box.west {
-    return :misses
-  }
-
-  if min(@low_x, @high_x) < box.east {
-    if @leftmost(box) <= 0 { return :misses }
-    if @rightmost(box) < 0 { return :passes_through }
-  }
-
-  if @low_y <= box.south { :crosses_ray } else { :misses }
-}
-
-proof fn edge_box_compares_alike(edge: Edge, bounds: Bounds) {
-  require bounds.is_proper(), edge.is_proper()
-
-  spec box = edge.box()
-  spec ends = edge.whole()
-  spec sides = bounds.whole()
-
-  claim (box.west < bounds.east) == (min(ends.low_x, ends.high_x) < sides.east)
-  claim (bounds.east <= box.west) == (sides.east <= min(ends.low_x, ends.high_x))
-  claim (bounds.west < box.east) == (sides.west < max(ends.low_x, ends.high_x))
-
-  shift_keeps_order(edge.low.0, edge.shift, bounds.west)
-  shift_keeps_order(edge.low.0, edge.shift, bounds.east)
-  shift_keeps_order(edge.high.0, edge.shift, bounds.west)
-  shift_keeps_order(edge.high.0, edge.shift, bounds.east)
-}
-
-proof fn corner_is_on_same_side(edge: Edge, x: F64, y: F64) {
-  claim edge.side_of((x, y)) == sign(edge.whole().side(whole(x), whole(y)))
-}
-
-proof fn edge_meets_alike(edge: Edge, bounds: Bounds) {
-  require bounds.is_proper(), edge.is_proper()
-  claim edge.meeting(bounds) == edge.whole().meeting(bounds.whole())
-
-  order_is_kept(edge.low.0, edge.high.0)
-  order_is_kept(edge.low.1, edge.high.1)
-  order_is_kept(bounds.west, bounds.east)
-  order_is_kept(bounds.south, bounds.north)
-  order_is_kept(edge.low.1, bounds.south)
-  order_is_kept(edge.low.1, bounds.north)
-  order_is_kept(edge.high.1, bounds.south)
-  edge_box_compares_alike(edge, bounds)
-
-  // These keep the search short. An importer proves this too, and doesn't get proofs/found.
-  leans_east = edge.low.0 < edge.high.0
-  corner_is_on_same_side(edge, bounds.west, if leans_east { bounds.north } else { bounds.south })
-  corner_is_on_same_side(edge, bounds.east, if leans_east { bounds.south } else { bounds.north })
-  prove if not edge.box().overlaps(bounds) {
-    edge.meeting(bounds) == edge.whole().meeting(bounds.whole())
-  }
-
-  prove if edge.box().overlaps(bounds) and leans_east {
-    edge.meeting(bounds) == edge.whole().meeting(bounds.whole())
-  }
+  order_is_kept(outer.west, inner.west)
+  order_is_kept(inner.east, outer.east)
+  order_is_kept(outer.south, inner.south)
+  order_is_kept(inner.north, outer.north)
 }
 
 // Whether a point is east of the outer box, and between its ray and the inner one's.
 spec fn is_between_rays(x: Int, y: Int, outer: WholeBox, inner: WholeBox) -> Bool {
   outer.east <= x and outer.south < y <= inner.south
-}
-
-spec fn WholeBox.nests(self, inner: WholeBox) -> Bool {
-  @west <= inner.west < inner.east <= @east and @south <= inner.south < inner.north <= @north
 }
 
 // An edge that stays out of the outer box crosses just one of the two rays when it has just one
@@ -150,21 +78,78 @@ spec fn Ring.is_between_rays(self, at: Int, outer: Bounds, inner: Bounds) -> Boo
     )
 }
 
-// As all bounds are that `Bounds.new` gives.
-pub spec fn Bounds.is_proper(self) -> Bool { @has_area() and -180.0 <= @west and @east <= 180.0 }
-
-spec fn are_nested(outer: Bounds, inner: Bounds) -> Bool {
-  outer.is_proper() and inner.has_area() and outer.surrounds(inner)
+spec fn leads(edges: [Edge], outer: Bounds, inner: Bounds) -> Int {
+  edges.count(edge => edge.leads_between_rays(outer, inner))
 }
 
-proof fn boxes_nest(outer: Bounds, inner: Bounds) {
-  require inner.has_area(), outer.surrounds(inner)
-  claim outer.whole().nests(inner.whole())
+proof fn edge_leads_alike(edge: Edge, outer: Bounds, inner: Bounds) {
+  require edge.is_proper(), are_nested(outer, inner)
 
-  order_is_kept(outer.west, inner.west)
-  order_is_kept(inner.east, outer.east)
-  order_is_kept(outer.south, inner.south)
-  order_is_kept(inner.north, outer.north)
+  spec ends = edge.whole()
+
+  claim edge.leads_between_rays(outer, inner)
+    == (is_between_rays(ends.low_x, ends.low_y, outer.whole(), inner.whole())
+      != is_between_rays(ends.high_x, ends.high_y, outer.whole(), inner.whole()))
+
+  order_is_kept(edge.low.1, outer.south)
+  order_is_kept(edge.low.1, inner.south)
+  order_is_kept(edge.high.1, outer.south)
+  order_is_kept(edge.high.1, inner.south)
+  shift_keeps_order(edge.low.0, edge.shift, outer.east)
+  shift_keeps_order(edge.high.0, edge.shift, outer.east)
+}
+
+proof fn edge_outside_box(edge: Edge, outer: Bounds, inner: Bounds) {
+  require edge.is_proper(), are_nested(outer, inner), edge.meeting(outer) != :passes_through
+  claim edge.meeting(inner) != :passes_through
+  claim ((edge.meeting(outer) == :crosses_ray) != (edge.meeting(inner) == :crosses_ray))
+    == edge.leads_between_rays(outer, inner)
+
+  edge_meets_alike(edge, inner)
+  edge_leads_alike(edge, outer, inner)
+  order_is_kept(edge.low.1, edge.high.1)
+  boxes_nest(outer, inner)
+  edge_between_rays(edge.whole(), outer.whole(), inner.whole())
+}
+
+proof fn edges_outside_box(edges: [Edge], outer: Bounds, inner: Bounds) {
+  require are_nested(outer, inner), every edge in edges { edge.is_proper() }
+  decreases edges.size
+
+  spec kept = passing(edges, outer)
+
+  claim identical(passing(kept, inner), passing(edges, inner))
+  claim (crossings(edges, outer) + crossings(kept, inner) + leads(kept, outer, inner)) % 2
+    == (crossings(edges, inner) + leads(edges, outer, inner)) % 2
+
+  if edges.last() is some(last) {
+    edges_outside_box(edges[..edges.size - 1], outer, inner)
+    if last.meeting(outer) != :passes_through { edge_outside_box(last, outer, inner) }
+  }
+}
+
+proof fn ring_leads(ring: Ring, outer: Bounds, inner: Bounds, count: Int) {
+  require are_nested(outer, inner), 0 <= count < ring.points.size
+  decreases count
+  claim (leads(ring.edges(count), outer, inner) % 2 == 1)
+    == (ring.is_between_rays(0, outer, inner) != ring.is_between_rays(count, outer, inner))
+
+  if count > 0 {
+    ring_leads(ring, outer, inner, count - 1)
+    edge_leads_alike(ring.edge(count - 1), outer, inner)
+  }
+}
+
+// A ring ends where it starts, so it leads out from between the rays as often as it leads in.
+proof fn leads_pair_up(polygon: Polygon, outer: Bounds, inner: Bounds, count: Int) {
+  require are_nested(outer, inner), 0 <= count <= polygon.rings.size
+  decreases count
+  claim leads(polygon.edges(count), outer, inner) % 2 == 0
+
+  if count > 0 {
+    leads_pair_up(polygon, outer, inner, count - 1)
+    ring_leads(polygon.rings[count - 1], outer, inner, polygon.rings[count - 1].points.size - 1)
+  }
 }
 
 // No edge passes through the outer bounds, and the outline crosses both rays alike.
@@ -172,7 +157,7 @@ proof fn polygon_is_settled(polygon: Polygon, outer: Bounds, inner: Bounds) {
   require are_nested(outer, inner), polygon.scanned(outer) != :partial
   claim polygon.scanned(inner) == polygon.scanned(outer)
 
-  edges_outside_clip(polygon.outline(), outer, inner)
+  edges_outside_box(polygon.outline(), outer, inner)
   leads_pair_up(polygon, outer, inner, polygon.rings.size)
   rings_by_edges(polygon, outer, polygon.rings.size)
   rings_by_edges(polygon, inner, polygon.rings.size)
@@ -186,7 +171,8 @@ proof fn polygons_are_settled(polygons: [Polygon], outer: Bounds, inner: Bounds)
     polygon_is_settled(polygon, outer, inner)
   }
 
-  claim scan(polygons, outer) == :partial or scan(polygons, inner) == scan(polygons, outer)
+  claim scanned_together(polygons, outer) == :partial
+    or scanned_together(polygons, inner) == scanned_together(polygons, outer)
 }
 
 pub proof fn answer_holds_inside(region: Region, outer: Bounds, inner: Bounds) {

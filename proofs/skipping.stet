@@ -2,9 +2,9 @@
 
 part of quadkey
 
-pub spec fn Region.scanned(self, bounds: Bounds) -> Coverage { scan(@polygons, bounds) }
+pub spec fn Region.scanned(self, bounds: Bounds) -> Coverage { scanned_together(@polygons, bounds) }
 
-spec fn scan(polygons: [Polygon], bounds: Bounds) -> Coverage {
+spec fn scanned_together(polygons: [Polygon], bounds: Bounds) -> Coverage {
   if any polygon in polygons { polygon.scanned(bounds) == :full } { return :full }
   if any polygon in polygons { polygon.scanned(bounds) == :partial } { :partial } else { :empty }
 }
