@@ -16,14 +16,44 @@ type Contents =
   // The index has to be asked.
   | unlisted
 
-// These only affect speed and memory. The index is slow at a spot if it takes this many steps.
-const slow_steps = 100.0
+// The numbers below only affect speed and memory, and never an answer. Splitting and listing take
+// time and memory as a region is made, and save time in each question. After changing one, time
+// test/large_region.stet, test/crowded_regions.stet and test/drawn_regions.stet.
 
-// A cell with this few edges isn't split.
-const few_edges = 16.0
+// The index is slow at a spot if a search there takes this many steps. With fewer, more regions pay
+// for cells. With more, slower searches are put up with.
+const slow_steps = 100
 
-// Nor is one whose edges are each in this many cells already, which limits the memory for an edge.
+// One edge in 2^6 is tried for that. A larger sample takes longer, and finds smaller slow places.
+const sample_bits = 6
+
+// A cell with more edges than this has about 16 or more in the sample, so it isn't split unless a
+// slow one is in it. A lower limit saves cells, but may take a slow place for a quick one.
+const well_sampled_edges = 1000
+
+// A cell with this few edges is listed, and isn't split. A question may try all of them, so fewer
+// make it quicker, but take more cells.
+const few_edges = 16
+
+// A cell isn't split once its edges are each in this many cells. More would shorten the lists where
+// long edges are crowded, and the memory for those edges would grow in step.
 const max_copies = 24.0
+
+// Until edges are each in this many cells, most are shorter than a cell, so a split costs little
+// and their load isn't looked at. More would split repeated outlines further, for nothing.
+const cheap_copies = 2.0
+
+// A cell isn't split once its load has grown by this factor, since its edges lie on top of one
+// another. More would copy those for nothing, and less would give up on edges that are only close.
+const max_load_growth = 2.0
+
+// Nor is it split if it would still have this many edges at max_copies. More would spend memory on
+// lists that stay slow, and less would leave more crowds of long edges as they are.
+const max_edges_left = 1000.0
+
+// A longer list is kept if the index takes a step for each this many of its edges, as that's about
+// when the list is quicker. More would keep longer lists, and fewer would leave more to the index.
+const edges_per_step = 4
 
 // The region's answer, if its cells know it. The first cell has all of the others inside it.
 fn Region.look_up(self, bounds: Bounds) -> Coverage? {
@@ -43,7 +73,7 @@ fn Region.look_up(self, bounds: Bounds) -> Coverage? {
       :full => return :full
       :quarters(first, middle) => {
         if bounds.contains(cell.box) { return :partial }
-        at = first + Int(bounds.west >= middle.0) + 2 * Int(bounds.south < middle.1)
+        at = first + quarter_with(bounds, middle)
       }
       :clips(clips) => return coverage_of_clips(clips, cell.box, bounds)
       :unlisted => break
@@ -53,8 +83,16 @@ fn Region.look_up(self, bounds: Bounds) -> Coverage? {
   none
 }
 
+// The quarter that has the southwest corner of the bounds, which is the only one that can contain
+// them. Quarters are in quadkey order, so going east adds 1 and going south adds 2.
+fn quarter_with(bounds: Bounds, middle: Point) -> Digit {
+  is_east = bounds.west >= middle.0
+  is_south = bounds.south < middle.1
+  Int(is_east) + 2 * Int(is_south)
+}
+
 // A cell that may yet be split. `copies` is about how many cells of its size each edge is in, and
-// `least_load` is the least `load` of the cells above it.
+// `least_load` is the least `load` of the cells above it. Both are averages, and so are floats.
 type Draft {
   tile: Tile,
   box: Bounds,
@@ -131,7 +169,7 @@ fn Draft.quarters(self, polygons: ProofOnly<[Polygon]>) -> List<Draft>? {
     quarters.push(Draft { tile, box, clips: narrowed_clips(@clips, @box, box, polygons) })
   }
 
-  copies = @copies * quarters.sum(quarter => quarter.edge_count()) / @edge_count()
+  copies = @copies * quarters.sum(quarter => F64(quarter.edge_count())) / F64(@edge_count())
   least_load = min(@least_load, @load())
   for edit quarter in quarters {
     quarter.copies = copies
@@ -141,29 +179,29 @@ fn Draft.quarters(self, polygons: ProofOnly<[Polygon]>) -> List<Draft>? {
   quarters
 }
 
-fn Draft.edge_count(self) -> F64 { @clips.sum(clip => F64(clip.edges.size)) }
+fn Draft.edge_count(self) -> Count { @clips.sum(clip => Count(clip.edges.size)) }
 
 // Once edges are longer than a cell, each split doubles their copies, and halves their count if
 // they lie apart. So this stays level, unless they lie on top of one another.
-fn Draft.load(self) -> F64 { @edge_count() * @copies }
+fn Draft.load(self) -> F64 { F64(@edge_count()) * @copies }
 
 fn Draft.is_worth_splitting(self, slow_edges: [Bounds]) -> Bool {
   count = @edge_count()
   if count <= few_edges or @copies >= max_copies { return false }
-
-  // The sample only says much about a cell that has many edges.
-  if count > 1000.0 and not slow_edges.any(edge => edge.overlaps(@box)) { return false }
-
-  // No split parts repeated edges, and thousands of long ones would still be many at the limit.
-  @copies < 2.0 or @load() < min(2.0 * @least_load, 1000.0 * max_copies)
+  if count > well_sampled_edges and not slow_edges.any(edge => edge.overlaps(@box)) { return false }
+  if @copies < cheap_copies { return true }
+  @load() < max_load_growth * @least_load and @load() < max_edges_left * max_copies
 }
 
 fn Draft.is_worth_listing(self, region: Region) -> Bool {
   count = @edge_count()
-  count <= few_edges or region.takes_steps(@box.middle(), count / 4.0)
+  if count <= few_edges { return true }
+  steps = (count - 1) / edges_per_step + 1  // This rounds up.
+  region.takes_steps(@box.middle(), steps)
 }
 
-// Tries the middle of one edge in 64, and returns the boxes of those where the index is slow.
+// Tries the middles of a sample of the edges, and returns the boxes of those where the index is
+// slow.
 fn Region.sample_slow_edges(self) -> List<Bounds> {
   var slow = List<Bounds>(), phase: u64 = 0
   for polygon in @polygons {
@@ -171,7 +209,7 @@ fn Region.sample_slow_edges(self) -> List<Bounds> {
       for at in 0..ring.points.size - 1 {
         // An even stride could pick the same edge of each ring. This one is the golden ratio.
         phase = phase +% 0x9e37_79b9_7f4a_7c15
-        if phase >> 58 != 0 { continue }
+        if phase >> (64 - sample_bits) != 0 { continue }
         box = ring.edge(at).box()
         if @takes_steps(box.middle(), slow_steps) { slow.push(box) }
       }
@@ -182,12 +220,15 @@ fn Region.sample_slow_edges(self) -> List<Bounds> {
 }
 
 // Whether a search at the spot would go into at least that many runs, of all three indexes.
-fn Region.takes_steps(self, spot: Bounds, steps: F64) -> Bool {
-  left = @index.steps_left(@polygons, spot, steps, (polygon, for_rings) => {
-    polygon.index.steps_left(polygon.rings, spot, for_rings, (ring, for_edges) => {
-      ring.index.steps_left(ring.points, spot, for_edges, (_, rest) => rest)
-    })
-  })
+fn Region.takes_steps(self, spot: Bounds, steps: Count) -> Bool {
+  @index.steps_left(spot, steps, (at, left) => @polygons[at].steps_left(spot, left)) <= 0
+}
 
-  left <= 0.0
+fn Polygon.steps_left(self, spot: Bounds, steps: Count) -> Count {
+  @index.steps_left(spot, steps, (at, left) => @rings[at].steps_left(spot, left))
+}
+
+// A ring's items are edges, which have no index to go into.
+fn Ring.steps_left(self, spot: Bounds, steps: Count) -> Count {
+  @index.steps_left(spot, steps, (_, left) => left)
 }

@@ -31,21 +31,22 @@ fn Index.new(boxes: [Bounds]) -> Index {
 
 fn Index.box(self) -> Bounds { @runs.first()?.box else nowhere }
 
-// Spends a step on each run that overlaps the bounds, and lets `visit` spend more on its first
-// item. It stops when there are none left.
-fn Index.steps_left<T>(
-  self,
-  items: [T],
-  bounds: Bounds,
-  steps: F64,
-  visit: fn(T, F64) -> F64,
-) -> F64 {
-  require @runs.size <= items.size
+// A number of edges or steps. Edges are added up over many lists, and the prover can't tell that
+// their total would fit in an Int.
+type Count = i128
 
+// Spends a step on each run that overlaps the spot, and stops when there are none left. `visit` may
+// spend more on that run's first item. It gets the item's position, and how many steps are left.
+inline fn Index.steps_left(
+  self,
+  spot: Bounds,
+  steps: Count,
+  visit: fn(Size, Count) -> Count,
+) -> Count {
   var left = steps, at = 0
-  while left > 0.0 and @runs.get(at) is some(run) {
-    if run.box.overlaps(bounds) {
-      left = visit(items[at], left - 1.0)
+  while left > 0 and @runs.get(at) is some(run) {
+    if run.box.overlaps(spot) {
+      left = visit(at, left - 1)
       at += 1
     } else {
       at = run.end
