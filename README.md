@@ -1,46 +1,113 @@
 # quadkey
-A Stet package for map cache seeders and tile servers. It converts between quadkeys, tile coordinates and geographic bounds, and lists the tiles in a region without looking at the rest of the world. Tiles are Web Mercator's, at zooms 0 to 31, with column 0 in the west and row 0 in the north.
+This is a Stet package for programs that fill a cache of map tiles, or serve them. Its main job is to list the tiles that cover a region, such as a country, without looking at the rest of the world. It also converts between a tile's quadkey, its coordinates and its bounds in degrees.
 
-Add it to your project with `stet add PATH_TO_THIS_FOLDER local/quadkey`.
+The tiles are Web Mercator's, at zooms 0 to 31. Zoom 0 is one tile, and each zoom after it splits every tile in four. A tile is named by its zoom, column and row, with column 0 in the west and row 0 in the north. It's also named by its quadkey, which has a digit from 0 to 3 for each zoom.
+
+## Listing a region's tiles
+Start in the folder above this one, and make a project that imports the package. If this folder isn't named quadkey, use its name in `../quadkey`.
+
+```sh
+stet new seeder tool empty
+cd seeder
+stet add ../quadkey local/quadkey
+```
+
+Save this rough outline of Fiji in the project, as fiji.geojson.
+
+```json
+{"type": "Polygon", "coordinates": [[[177, -19], [182, -19], [182, -16], [177, -16], [177, -19]]]}
+```
+
+Replace src/main.stet with this program.
 
 ```stet
-import local/quadkey { Bounds, Pyramid, Tile }
+import io
+import local/quadkey { Pyramid, Region }
 
 fn main() {
-  tile = Tile(3, 3, 5)  // The zoom, column and row. This fails if they're off the map.
-  Console.print(tile.quadkey())  // 213
-  Console.print("{Tile.from_quadkey("213")}")  // 3/3/5
-  Console.print("{tile.bounds().west} to {tile.bounds().east}")  // -45 to 0
-
-  // Every tile of Paris at zooms 10 to 14.
-  paris = Bounds(2.22, 48.81, 2.47, 48.91)  // West, south, east and north.
-  var walk = Pyramid { shallowest: 10, deepest: 14 }.walk()
-  while walk.next(bounds => paris.coverage(bounds)) is some((found, coverage)) {
-    Console.print("{found.quadkey()} is {coverage}")  // 1202200110 is partial, and so on.
+  fiji = Region.from_geojson(io.read("fiji.geojson"))
+  pyramid = Pyramid { shallowest: 3, deepest: 5 }
+  for tile in pyramid.tiles(bounds => fiji.coverage(bounds)) {
+    Console.print("{tile.quadkey()} is {tile}")
   }
 }
 ```
 
-For a country, use a [region](#regions), as demo/main.stet does.
+A Stet program may only read the files that it's allowed to, so allow it that one.
 
-## Tiles and bounds
-| Call | What it gives |
+```sh
+stet needs --fix
+```
+
+Then run it.
+
+```sh
+stet run
+```
+
+It prints each tile's quadkey, and then its zoom, column and row. Fiji lies across longitude 180, so it has tiles on both edges of the map.
+
+```text
+200 is 3/0/4
+2000 is 4/0/8
+20002 is 5/0/17
+311 is 3/7/4
+3111 is 4/15/8
+31113 is 5/31/17
+```
+
+`tiles` returns a list. For millions of tiles, take them one at a time from a [walk](#walks), which can also [stop and go on later](#going-on-after-a-saved-tile). demo/main.stet is a longer example.
+
+## Regions
+A region is made once and never changes. Its coverage test says whether some bounds are empty, partial or full, and any number of walks can use it.
+
+| Call | What it takes or gives |
 |-|-|
-| `Tile(zoom, column, row)`, `Tile.from_quadkey(key)` | That tile. It fails if there's no such tile. |
-| `Tile.world()` | The one tile of zoom 0, whose quadkey is empty. |
-| `Tile.at_point(zoom, longitude, latitude)` | The tile that a point is in. It fails past ±180° or ±`max_latitude`, which is about 85.05°. |
-| `Tile.enclosing(bounds)` | The smallest tile that contains a box, or none if the box goes past ±`max_latitude`. |
-| `tile.zoom`, `column()`, `row()`, `quadkey()`, `bounds()` | Its names, and its sides in degrees. |
-| `tile.parent()`, `children()` | The tile above, and the four below. The world has no parent, and zoom 31 no children. |
-| `tile.contains(other)` | Whether the other is this tile or below it. |
-| `Bounds(west, south, east, north)` | A box. It fails if that's off the earth, has no area or crosses longitude 180. |
-| `box.contains(other)`, `overlaps(other)` | How two boxes lie. Two that only touch don't overlap. |
-| `box.coverage(bounds)` | The coverage test for a region that's a box. |
+| `Region.from_polygons(polygons)` | A polygon is a list of rings, and a ring is a list of `(longitude, latitude)` points. A ring may run either way round, and needn't repeat its first point. |
+| `Region.from_geojson(text)` | The text, or its bytes, is a Polygon or MultiPolygon, or a Feature, FeatureCollection or GeometryCollection of them. Altitudes, other members and features with null geometry are ignored. |
+| `Region.from_sides(west, south, east, north)` | The region is that box. If west is more than east, it's two boxes, one on each side of longitude 180. |
+| `region.coverage(bounds)` | This is the region's coverage test. |
 
-Tiles can be keys of a Map, and `<` is quadkey order. A point between two tiles belongs to the one that's east or south of it, and the world's east and south edges belong to the last column and row.
+Edges are straight in degrees, so one from 179 to -179 crosses the prime meridian. To cross longitude 180, go from 179 to 181. A ring's longitudes may run from -360 to 360, and what lies past ±180 comes round on the other side, as a polygon of its own.
+
+The test is exact for the numbers that you give, with no tolerance:
+- A polygon says partial if one of its edges passes through the inside of the bounds. Running along a side, or touching a side or a corner, doesn't count.
+- Otherwise it says full if a ray from in there crosses its edges an odd number of times, and empty if not. So an inner ring is a hole, and a ring may cross itself.
+- The region says full if any one polygon does, else partial if any does, else empty. A tile that polygons only cover together is partial.
+
+Making a region fails with a `BadRegion` on a number that's out of range or not finite, a ring with fewer than three different points, a polygon with no rings, a region with no polygons, sides with no area, GeoJSON's points and lines, and text that isn't GeoJSON. One such fault refuses the whole region. Its `path` says where, counting from 0. A slip in JSON's syntax, or the first byte that isn't UTF-8, gets a byte if it's on the first line, and a line and a column after that. Bytes count from 0, after any byte-order mark. Lines and columns count from 1, and a column is one character.
+
+    polygons[1][0][2]: latitude 91 isn't from -90 to 90
+    features[7].geometry.coordinates[0]: the ring has fewer than three different points
+    the text must be JSON in UTF-8, but isn't UTF-8 at byte 10
+    the text must be JSON, but has a syntax error at line 2, column 10
+
+### Speed
+The test skips the parts of an outline that are far from the bounds. In an optimized build, making a coast of 200,000 points and walking it to zoom 16 takes 0.1 s, and 10,000 islands of 20 points take about 1 s.
+
+Where many outlines come near the same tiles, as corridors, scattered plots, a comb or a spiral do, a region also lists the edges in each tile as it's made. For 200,000 points that takes about 1 s and 200 MB, or up to 500 MB if the edges are long. Making such a region and walking 3 million tiles of it takes 2 to 4 s, however it's turned, grouped or ordered.
+
+These limits remain:
+- It's slower where thousands of long edges, or of nested or repeated outlines, come near the same tiles. Edges are long if hundreds of others pass within their boxes. So 10,000 slanted strips, a thousandth of a degree apart and with edges of half a degree, take about 14 s to zoom 16.
+- One question about large bounds may look at every polygon in them. With a million polygons, that takes a good part of a second, and so does each of the first few questions of a walk, even one that goes on.
+- Those lists are kept by tile. Other bounds, such as a tile's with a margin, are answered just as exactly, but may take 100 times as long in such a region.
 
 ## Walks
-`Pyramid { deepest, shallowest, root }` says which tiles to choose from. It has the whole world from zoom 0 unless you give the last two, and `shallowest` mustn't be more than `deepest`. A walk neither lists nor asks about the tiles above its `root`. Your coverage test gets a tile's bounds, and answers:
+A walk goes down from the largest tile, asks a coverage test about each tile that it comes to, and lists tiles in quadkey order. The test may be a region's, a box's or your own.
+
+```stet
+import local/quadkey { Bounds, Pyramid }
+
+fn main() {
+  paris = Bounds(2.22, 48.81, 2.47, 48.91)  // These are the west, south, east and north sides.
+  var walk = Pyramid { shallowest: 10, deepest: 14 }.walk()
+  while walk.next(bounds => paris.coverage(bounds)) is some((tile, coverage)) {
+    Console.print("{tile.quadkey()} is {coverage}")  // The first line is "1202200110 is partial".
+  }
+}
+```
+
+`Pyramid { deepest, shallowest, root }` says which tiles to choose from. It has the whole world from zoom 0 unless you give the last two, and `shallowest` mustn't be more than `deepest`. A walk neither lists nor asks about the tiles above its `root`. Your coverage test gets a tile's bounds, and gives one of three answers.
 
 | Answer | The tile | What's below it |
 |-|-|-|
@@ -86,51 +153,32 @@ Any tile will do, even one that the walk wouldn't give, since only its place in 
 
 Going on takes no longer for the tiles that are done. Your test is only asked again on the way down from the root to the saved tile, which is at most 32 questions.
 
-## Regions
-A region is made once and never changes, and any number of walks can use its test.
-
+## Tiles and bounds
 ```stet
-import io
-import local/quadkey { Pyramid, Region }
+import local/quadkey { Tile }
 
 fn main() {
-  fiji = Region.from_geojson(io.read("fiji.geojson"))
-  for tile in Pyramid { shallowest: 3, deepest: 3 }.tiles(bounds => fiji.coverage(bounds)) {
-    Console.print(tile.quadkey())  // 200 and 311, one on each side of longitude 180.
-  }
+  tile = Tile(3, 3, 5)  // This takes the zoom, column and row, and fails if they're off the map.
+  Console.print(tile.quadkey())  // 213
+  Console.print("{Tile.from_quadkey("213")}")  // 3/3/5
+  Console.print("{tile.bounds().west} to {tile.bounds().east}")  // -45 to 0
 }
 ```
 
 | Call | What it gives |
 |-|-|
-| `Region.from_polygons(polygons)` | A polygon is a list of rings, and a ring is a list of `(longitude, latitude)` points. A ring may run either way round, and needn't repeat its first point. |
-| `Region.from_geojson(text)` | The text, or its bytes, is a Polygon or MultiPolygon, or a Feature, FeatureCollection or GeometryCollection of them. Altitudes, other members and features with null geometry are ignored. |
-| `Region.from_sides(west, south, east, north)` | A box. If west is more than east, it's two, one on each side of longitude 180. |
-| `region.coverage(bounds)` | The region's coverage test. |
+| `Tile(zoom, column, row)`, `Tile.from_quadkey(key)` | That tile. It fails if there's no such tile. |
+| `Tile.world()` | The one tile of zoom 0, whose quadkey is empty. |
+| `Tile.at_point(zoom, longitude, latitude)` | The tile that a point is in. It fails past ±180° or ±`max_latitude`, which is about 85.05°. |
+| `Tile.enclosing(bounds)` | The smallest tile that contains a box, or none if the box goes past ±`max_latitude`. |
+| `tile.zoom`, `column()`, `row()`, `quadkey()`, `bounds()` | Its names, and its sides in degrees. |
+| `tile.parent()`, `children()` | The tile above, and the four below. The world has no parent, and zoom 31 no children. |
+| `tile.contains(other)` | Whether the other is this tile or below it. |
+| `Bounds(west, south, east, north)` | A box. It fails if that's off the earth, has no area or crosses longitude 180. |
+| `box.contains(other)`, `overlaps(other)` | How two boxes lie. Two that only touch don't overlap. |
+| `box.coverage(bounds)` | The coverage test for a region that's a box. |
 
-Edges are straight in degrees, so one from 179 to -179 crosses the prime meridian. To cross longitude 180, go from 179 to 181. A ring's longitudes may run from -360 to 360, and what lies past ±180 comes round on the other side, as a polygon of its own.
-
-The test is exact for the numbers that you give, with no tolerance:
-- A polygon says partial if one of its edges passes through the inside of the bounds. Running along a side, or touching a side or a corner, doesn't count.
-- Otherwise it says full if a ray from in there crosses its edges an odd number of times, and empty if not. So an inner ring is a hole, and a ring may cross itself.
-- The region says full if any one polygon does, else partial if any does, else empty. A tile that polygons only cover together is partial.
-
-Making a region fails with a `BadRegion` on a number that's out of range or not finite, a ring with fewer than three different points, a polygon with no rings, a region with no polygons, sides with no area, GeoJSON's points and lines, and text that isn't GeoJSON. One such fault refuses the whole region. Its `path` says where, counting from 0. A slip in JSON's syntax, or the first byte that isn't UTF-8, gets a byte if it's on the first line, and a line and a column after that. Bytes count from 0, after any byte-order mark. Lines and columns count from 1, and a column is one character.
-
-    polygons[1][0][2]: latitude 91 isn't from -90 to 90
-    features[7].geometry.coordinates[0]: the ring has fewer than three different points
-    the text must be JSON in UTF-8, but isn't UTF-8 at byte 10
-    the text must be JSON, but has a syntax error at line 2, column 10
-
-### Speed
-The test skips the parts of an outline that are far from the bounds. In an optimized build, making a coast of 200,000 points and walking it to zoom 16 takes 0.1 s, and 10,000 islands of 20 points take about 1 s.
-
-Where many outlines come near the same tiles, as corridors, scattered plots, a comb or a spiral do, a region also lists the edges in each tile as it's made. For 200,000 points that takes about 1 s and 200 MB, or up to 500 MB if the edges are long. Making such a region and walking 3 million tiles of it takes 2 to 4 s, however it's turned, grouped or ordered.
-
-These limits remain:
-- It's slower where thousands of long edges, or of nested or repeated outlines, come near the same tiles. Edges are long if hundreds of others pass within their boxes. So 10,000 slanted strips, a thousandth of a degree apart and with edges of half a degree, take about 14 s to zoom 16.
-- One question about large bounds may look at every polygon in them. With a million polygons, that takes a good part of a second, and so does each of the first few questions of a walk, even one that goes on.
-- Those lists are kept by tile. Other bounds, such as a tile's with a margin, are answered just as exactly, but may take 100 times as long in such a region.
+Tiles can be keys of a Map, and `<` is quadkey order. A point between two tiles belongs to the one that's east or south of it, and the world's east and south edges belong to the last column and row.
 
 ## What's proved
 These hold for every tile at every zoom. The laws that relate several calls are in proved.stet.
@@ -185,7 +233,7 @@ The prover can't follow rounding through sinh and atan. So these suppose that ea
 - That each float is rightly turned into a whole number. A region's arithmetic is done on those, and its proofs start from them.
 - How GeoJSON is read, and which texts are refused.
 - What the refusals say.
-- The examples above, and those two `must` lines, which test/importer.sh, test/going_on_importer.sh, test/job.sh and test/region_importer.sh try from another project.
+- The examples above, and those two `must` lines, which the scripts in test/ try from another project.
 - Large walks. test/large_walk.stet counts 228 million tiles, at a few nanoseconds each in an optimized build. test/large_region.stet walks the coast and the islands. test/crowded_regions.stet and test/drawn_regions.stet give corridors, grouped islands, combs and spirals ten seconds each.
 
 ## What's checked at run time

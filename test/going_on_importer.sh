@@ -1,6 +1,7 @@
 #!/bin/sh
 # A program that mustn't panic or loop forever can go on after any tile, or none.
 . test/support/project.sh
+start_project
 
 cat > main.stet <<'END'
 must not panic

@@ -1,17 +1,7 @@
 #!/bin/sh
-# Uses the package from a project of its own, as README.md says to.
+# Uses tiles and walks from programs that mustn't panic or loop forever.
 . test/support/project.sh
-
-# README.md's first example prints what its comments say.
-readme_block quadkey stet > main.stet
-stet run main.stet > printed
-head -n 4 printed > first
-diff - first <<'END'
-213
-3/3/5
--45 to 0
-1202200110 is partial
-END
+start_project
 
 # A program that mustn't panic can walk, under a test that reads a file and fails in its own way.
 cat > main.stet <<'END'

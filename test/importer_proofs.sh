@@ -1,6 +1,7 @@
 #!/bin/sh
 # An importer can prove things about walks of its own, in the words of the package's claims.
 . test/support/project.sh
+start_project
 
 cat > main.stet <<'END'
 must not panic

@@ -1,6 +1,7 @@
 #!/bin/sh
 # Runs README.md's job in parts, and changes it, damages its file and kills it between them.
 . test/support/project.sh
+start_project
 
 # Runs a job until it lists nothing more. Its tiles go to `tiles`, and what each run says goes to
 # `said`, after that run's number.

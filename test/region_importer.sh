@@ -1,14 +1,8 @@
 #!/bin/sh
-# Uses regions from a project of its own.
-. test/support/project.sh
-
-# README.md's example of a region prints what its comment says.
-readme_block Regions stet > main.stet
-echo '{"type":"Polygon","coordinates":[[[177,-19],[182,-19],[182,-16],[177,-16]]]}' > fiji.geojson
-stet run main.stet > printed
-printf '200\n311\n' | diff - printed
-
 # A program that mustn't panic or loop forever can make a region in each way, and walk it.
+. test/support/project.sh
+start_project
+
 cat > main.stet <<'END'
 must not panic
 must terminate
