@@ -180,8 +180,19 @@ fn main() {
 
 Tiles can be keys of a Map, and `<` is quadkey order. A point between two tiles belongs to the one that's east or south of it, and the world's east and south edges belong to the last column and row.
 
-## What's proved
-These hold for every tile at every zoom. The laws that relate several calls are in proved.stet.
+## What's proved and what's tested
+A proof covers every input, and a test covers only those that it tries. In short:
+- **Names and bounds are proved.** A tile's quadkey and its coordinates each lead back to it, and its four children cover it with no gap or overlap. That its degrees are Web Mercator's is only tested.
+- **Walks are proved.** If your coverage test never contradicts itself, a walk lists exactly the tiles that it accepts, in order and once each. Stopping and going on loses and repeats nothing. With a coverage test that reads files, all of that is only tested.
+- **Regions are partly proved.** No tile that a region's outline passes through is called empty, and the shortcuts that make a region quick never change an answer. Reading GeoJSON, holding the rings that you gave, and telling inside from outside are only tested.
+- **The package is proved never to panic or loop forever,** unless memory runs out or you give it a bad zoom.
+- **One fact is supposed, and is checked by running.** That a box's or a region's coverage test never contradicts itself rests on every row of tiles having some height. A script checks all of the rows.
+- **Speed is only tested.**
+
+The rest of this section says exactly what's proved, and where each proof stops. The laws that relate several calls are in proved.stet.
+
+### Proved about tiles and boxes
+These hold for every tile at every zoom.
 - A tile's quadkey is as long as its zoom, interleaves the bits of its column and row, and leads back to the same tile. Its zoom, column and row lead back to it too.
 - Coordinates and quadkeys are refused exactly when they name no tile.
 - Every tile but the world is one of its parent's four children.
@@ -189,40 +200,46 @@ These hold for every tile at every zoom. The laws that relate several calls are 
 - `at_point` accepts exactly the points on the map, and the point is never beyond a side of the tile that it gives.
 - `enclosing` gives a tile that contains the box, and none of whose children does.
 - For boxes that have some area, as all do that `Bounds(…)` accepts: `contains` is true exactly when every point of the other box is in this one, and `overlaps` exactly when they share some area. `box.coverage` is full exactly in the first case, and empty exactly when they share none.
-- The package's own code never panics or loops forever, short of running out of memory or being given [a bad zoom](#whats-checked-at-run-time). So your program can say `must not panic` and `must terminate`. For the second, begin a loop over `next` with `decreases walk.distance_left()`.
 
-### About walks
-These are proved for every test that works out its answer from the bounds and the values that it captures. They suppose that you keep to one test throughout a walk, and a job that stops and goes on is one walk.
-- `tiles` lists only the pyramid's tiles, in the order of their quadkeys, and none twice.
-- A test never contradicts itself if an empty tile's children are always empty, and a full tile's always full. With such a test, `tiles` lists exactly the tiles that it would accept if it were asked about each alone, or those of them that come after the saved tile. `next` gives the same tiles, each with the test's answer for it.
-- Your test is only asked about the root, and tiles that it reaches by answering partial all the way down. So it's never asked below an empty or full tile, even if it contradicts itself. Nor is it asked about a tile that's deeper than `deepest`.
-- Even if your test contradicts itself, going on after any tile gives exactly the unbroken walk's tiles that come after it, and `next` calls each partial or full as that walk does.
-- However often a job stops and goes on after its last tile, its parts together are the unbroken walk's list, with none lost and none twice. That's proved for a job that keeps the same pyramid, and whose test can't fail.
-- Of the tiles that are done, your test is only asked about the saved one and those above it.
-- A walk only fails if your test does, and `next` then stays at that tile.
+### Proved about panics and loops
+The package's own code never panics or loops forever, short of running out of memory or being given a bad zoom. So your program can say `must not panic` and `must terminate`. For `must terminate`, begin a loop over `next` with `decreases walk.distance_left()`.
 
-The proofs stop in three places:
+Zooms are checked at run time. A `Zoom` outside 0 to 31, or a pyramid whose `shallowest` is more than its `deepest`, panics in the code that makes it. Use `Zoom.of(n)` to test a number from outside.
+
+### Proved about walks
+These are proved for every coverage test that works out its answer from the bounds and the values that it captures. They suppose that you keep to one test throughout a walk, and a job that stops and goes on is one walk.
+- **Order.** `tiles` lists only the pyramid's tiles, in the order of their quadkeys, and none twice.
+- **Exact tiles.** A test never contradicts itself if an empty tile's children are always empty, and a full tile's always full. With such a test, `tiles` lists exactly the tiles that it would accept if it were asked about each alone, or those of them that come after the saved tile. `next` gives the same tiles, each with the test's answer for it.
+- **What's asked.** Your test is only asked about the root, and tiles that it reaches by answering partial all the way down. So it's never asked below an empty or full tile, even if it contradicts itself. Nor is it asked about a tile that's deeper than `deepest`. Of the tiles that are done, it's only asked about the saved one and those above it.
+- **Going on.** Even if your test contradicts itself, going on after any tile gives exactly the unbroken walk's tiles that come after it, and `next` calls each partial or full as that walk does.
+- **A job in parts.** However often a job stops and goes on after its last tile, its parts together are the unbroken walk's list, with none lost and none twice. That's proved for a job that keeps the same pyramid, and whose test can't fail.
+- **Failures.** A walk only fails if your test does, and `next` then stays at that tile.
+
+These proofs stop in three places.
 - A test that reads files, logs or uses any other port is only tested. It has to give the same answers throughout the walk.
-- For a test that can fail, they're proved with one sample type of failure. The walk never looks inside a failure, so your type should make no difference. To prove the second rule for your type, copy `tiles_under_any_failing_test` from proved.stet. The same doesn't yet work for the fourth, where the prover gives up.
+- For a test that can fail, they're proved with one sample type of failure. The walk never looks inside a failure, so your type should make no difference. To prove the rule about exact tiles for your type, copy `tiles_under_any_failing_test` from proved.stet. The same doesn't yet work for the rule about going on, where the prover gives up.
 - It's proved which tiles the walk chooses to ask about. That your test then gets just that tile's bounds, once, is only tested.
 
 `stet prove` says that some claims are "only for the closures and arguments that this program passes". That line is about the demo and the scripts, and doesn't limit the rules above. `stet prove proved.stet` proves them for every test, and has no such line.
 
-### About regions
-A region should leave out no tile that shares area with it, and call no tile full unless it has all of it. Only the parts of that below are proved. They're about the rings that a region holds. That those are the rings that you gave it, and that inside is rightly told from outside, is only tested.
+To prove something about a loop of your own, use the terms in src/walk_terms.stet, as test/importer_proofs.sh does.
+
+### Proved about regions
+A region should leave out no tile that shares area with it, and call no tile full unless it has all of it. Only the following parts of that are proved. They're about the rings that a region holds. That those are the rings that you gave it, and that inside is rightly told from outside, is only tested.
 - `from_polygons` and `from_sides` refuse exactly the input that's listed under [Regions](#regions).
 - Skipping the far parts of an outline, or using a tile's list of edges, never changes an answer. The test says what it would if it tried every edge.
 - Which side of an edge a tile's corner is on is decided exactly, however close it is.
 - Bounds that have any point of the region's outline inside them are never empty.
 - If some bounds are empty, so are all bounds inside them, however thin. The same goes for full.
 
-### If every row has some height
+### Proved if every row has some height
 The prover can't follow rounding through sinh and atan. So these suppose that each row of zoom 31 has its south below its north, which test/every_row.sh checks for all 2^31 rows, on the machine that runs it.
 - Every tile has some area and is inside its parent, so the parallel that cuts a parent is strictly inside it.
 - `box.coverage` never contradicts itself, and `tiles` with that test lists exactly the pyramid's tiles that share some area with the box.
 - `region.coverage` never contradicts itself either, so `tiles` with that test lists exactly the tiles that it would accept if it were asked about each alone.
 
-## What's only tested
+### Only tested
+The tests check each of these, and no proof covers it.
 - That a tile's degrees are Web Mercator's. They're compared with the textbook formulas.
 - That `enclosing` leads from a tile's bounds back to that tile.
 - That your test is asked about no tile twice, unless it failed there. tests/asking.tests and tests/going_on.tests compare its questions with a plain recursion's, at any zoom.
@@ -233,8 +250,10 @@ The prover can't follow rounding through sinh and atan. So these suppose that ea
 - That each float is rightly turned into a whole number. A region's arithmetic is done on those, and its proofs start from them.
 - How GeoJSON is read, and which texts are refused.
 - What the refusals say.
-- The examples above, and those two `must` lines, which the scripts in test/ try from another project.
-- Large walks. test/large_walk.stet counts 228 million tiles, at a few nanoseconds each in an optimized build. test/large_region.stet walks the coast and the islands. test/crowded_regions.stet and test/drawn_regions.stet give corridors, grouped islands, combs and spirals ten seconds each.
+- That the examples above print what they say, and that an importer can say `must not panic` and `must terminate`. The scripts in test/ try those from another project.
+- How long large walks take. test/large_walk.stet counts 228 million tiles, at a few nanoseconds each in an optimized build. test/large_region.stet, test/crowded_regions.stet and test/drawn_regions.stet give coasts, islands, corridors, combs and spirals ten seconds each, for a few million tiles.
 
-## What's checked at run time
-A `Zoom` outside 0 to 31, or a pyramid whose `shallowest` is more than its `deepest`, panics in the code that makes it. Use `Zoom.of(n)` to test a number from outside.
+## Working on the package
+quadkey.stet lists the parts by subject. Their code is in src/, and their lemmas are in proofs/. The tests are in tests/ and quadkey.tests, and the scripts are in test/, with what they share in test/support/. NOTES.md has the rules that a change has to keep.
+
+Run `stet test` as you work. A change has to pass `stet prove --thorough`, and then `stet test --thorough --scripts`.
