@@ -75,7 +75,7 @@ The test is exact for the numbers that you give, with no tolerance:
 - Otherwise it says full if a ray from in there crosses its edges an odd number of times, and empty if not. So an inner ring is a hole, and a ring may cross itself.
 - The region says full if any one polygon does, else partial if any does, else empty. A tile that polygons only cover together is partial.
 
-Making a region fails with a `BadRegion` on a number that's out of range or not finite, a ring with fewer than three different points, a polygon with no rings, a region with no polygons, sides with no area, GeoJSON's points and lines, and text that isn't GeoJSON. One such fault refuses the whole region. Its `path` says where, counting from 0. A slip in JSON's syntax, or the first byte that isn't UTF-8, gets a byte if it's on the first line, and a line and a column after that. Bytes count from 0, after any byte-order mark. Lines and columns count from 1, and a column is one character.
+Making a region fails with a `BadRegion` on a number that's out of range or not finite, a ring with fewer than three different points, a polygon with no rings, a region with no polygons, sides with no area, GeoJSON's points and lines, and text that isn't GeoJSON. One such fault refuses the whole region, and the failure's `path` says where, counting from 0. A slip in JSON's syntax, or the first byte that isn't UTF-8, gets a byte if it's on the first line, and a line and a column after that. Bytes count from 0, after any byte-order mark. Lines and columns count from 1, and a column is one character.
 
     polygons[1][0][2]: latitude 91 isn't from -90 to 90
     features[7].geometry.coordinates[0]: the ring has fewer than three different points
@@ -183,7 +183,7 @@ Tiles can be keys of a Map, and `<` is quadkey order. A point between two tiles 
 ## What's proved and what's tested
 A proof covers every input, and a test covers only those that it tries. In short:
 - **Names and bounds are proved.** A tile's quadkey and its coordinates each lead back to it, and its four children cover it with no gap or overlap. That its degrees are Web Mercator's is only tested.
-- **Walks are proved.** If your coverage test never contradicts itself, a walk lists exactly the tiles that it accepts, in order and once each. Stopping and going on loses and repeats nothing. With a coverage test that reads files, all of that is only tested.
+- **Walks are proved.** If your coverage test never contradicts itself, a walk lists exactly the tiles that it accepts, in order and once each. Stopping and going on loses and repeats nothing. With a coverage test that reads files or uses any other port, all of that is only tested.
 - **Regions are partly proved.** No tile that a region's outline passes through is called empty, and the shortcuts that make a region quick never change an answer. Reading GeoJSON, holding the rings that you gave, and telling inside from outside are only tested.
 - **The package is proved never to panic or loop forever,** unless memory runs out or you give it a bad zoom.
 - **One fact is supposed, and is checked by running.** That a box's or a region's coverage test never contradicts itself rests on every row of tiles having some height. A script checks all of the rows.
