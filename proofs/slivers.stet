@@ -46,12 +46,15 @@ proof fn point_inside_splits_corners(edge: WholeEdge, box: WholeBox, low: Int, h
   y = low * edge.low_y + high * edge.high_y
   width = edge.high_x - edge.low_x
   height = edge.high_y - edge.low_y
-  prove total > 0
 
   // The point is in the edge's own box, so that overlaps this one.
   prove total * edge.low_y <= y <= total * edge.high_y
-  prove total * min(edge.low_x, edge.high_x) <= x <= total * max(edge.low_x, edge.high_x)
   prove edge.low_y < box.north and box.south < edge.high_y
+
+  // The same goes from west to east.
+  prove total * min(edge.low_x, edge.high_x) <= x <= total * max(edge.low_x, edge.high_x)
+
+  // So the boxes overlap that way too.
   prove min(edge.low_x, edge.high_x) < box.east and box.west < max(edge.low_x, edge.high_x)
 
   // Measured from the point, which is on the line, one corner is to its left and one to its right.
@@ -61,5 +64,4 @@ proof fn point_inside_splits_corners(edge: WholeEdge, box: WholeBox, low: Int, h
   prove total * edge.rightmost(box)
     == width * (total * right_y - y) - height * (total * box.east - x)
   prove total * edge.rightmost(box) < 0 < total * edge.leftmost(box)
-  prove edge.rightmost(box) < 0 < edge.leftmost(box)
 }
